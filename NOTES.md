@@ -1,0 +1,22 @@
+# Notes
+
+## Open questions
+SPEC.md is a brief, so these were decided here. The owner may want them otherwise.
+- **Is jitter known?** No number of test flashes can rule out a rare late trigger. So each device's
+  jitter is taken from its data sheet, and its delay and readout are measured. The uncertainty that
+  a plan allows for is the jitter, plus whatever the tests left open.
+- **What is "the same instant"?** Every flash has to be alight at one microsecond, the top of the
+  jump. A flash that's too unsteady to promise that isn't fired, and its cameras are left out.
+- **Does a camera see other flashes?** No. It has one assigned flash, and the booth is otherwise dark.
+- **What if a flash is still recharging when a jump is due?** The jump waits. No camera is dropped
+  to keep a jump on time.
+
+## Rules that must always hold
+1. No picture has a dark band: a flash fires only when every row of its cameras is open, however
+   the measured uncertainty falls.
+2. The measurements never promise too much: a device's real delay is always within them.
+3. Every camera catches the same instant of the jump.
+4. No flash is triggered before it has recharged, and no jump waits longer than it has to.
+5. A camera is left out only if it can't fit, and then it's named.
+6. The frames that remain keep their order around the ring.
+7. Rendering holds no more than one row of pixels for each camera.
