@@ -1,0 +1,135 @@
+// The simulated cameras and flashes. Every time is in microseconds.
+//
+// A device's delay and a camera's readout time are private to this module, so the rest of the
+// program can only learn them by measuring. A device that's triggered too soon panics.
+import random
+
+// An hour is far beyond any real device, and keeps every sum of times well inside an Int.
+pub const max_device_time = 3_600_000_000
+
+pub type DeviceTime = Int where 0 <= it <= max_device_time
+
+// The time from `start` up to, but not including, `end`.
+pub data Span { start: Int, end: Int }
+
+pub fn Span.covers(self, other: Span) -> Bool { @start <= other.start and other.end <= @end }
+
+// If the spans don't meet, the result ends before it starts.
+pub fn Span.intersect(self, other: Span) -> Span {
+  Span { start: max(@start, other.start), end: min(@end, other.end) }
+}
+
+// A flash lights `delay` after its trigger, and up to `jitter` later than that. It recharges once
+// its light is out.
+pub type Flash {
+  pub readonly name: Text,
+  delay: DeviceTime,
+  pub readonly jitter: DeviceTime,
+  pub readonly duration: DeviceTime,
+  pub readonly recharge: DeviceTime,
+}
+
+pub fn Flash.new(
+  name: Str,
+  delay: DeviceTime,
+  jitter: DeviceTime,
+  duration: DeviceTime,
+  recharge: DeviceTime,
+) -> Flash {
+  Flash { name, delay, jitter, duration, recharge }
+}
+
+// Thousandths of a degree around the ring.
+pub type Angle = Int where 0 <= it < 360_000
+
+// A camera's top row opens `delay` after its trigger, and up to `jitter` later than that. The other
+// rows follow at an even pace, the bottom one `readout` after the top. Each stays open for
+// `exposure`, and sees only the light of the flash whose position is `flash`.
+pub type Camera {
+  pub readonly name: Text,
+  pub readonly angle: Angle,
+  pub readonly flash: Size,
+  delay: DeviceTime,
+  pub readonly jitter: DeviceTime,
+  readout: DeviceTime,
+  pub readonly exposure: DeviceTime,
+}
+
+pub fn Camera.new(
+  name: Str,
+  angle: Angle,
+  flash: Size,
+  delay: DeviceTime,
+  jitter: DeviceTime,
+  readout: DeviceTime,
+  exposure: DeviceTime,
+) -> Camera {
+  Camera { name, angle, flash, delay, jitter, readout, exposure }
+}
+
+// A GIF's sides are 16-bit numbers, and a rolling shutter needs a top row and a bottom row.
+pub type Side = Int where 2 <= it <= 65_535
+
+// One run of a rolling shutter.
+pub data Sweep { top_opens: Int, readout: DeviceTime, exposure: DeviceTime }
+
+// When a row is open, in a frame of this height.
+pub fn Sweep.row_span(self, row: Int, height: Side) -> Span {
+  require 0 <= row < height
+
+  start = @top_opens + @readout * row / (height - 1)
+  Span { start, end: start + @exposure }
+}
+
+// All that the controller learns from a test photo.
+pub data TestPhoto { is_top_lit: Bool, is_bottom_lit: Bool }
+
+pub type Rig {
+  pub readonly flashes: List<Flash>,
+  pub readonly cameras: List<Camera>,
+  charged_at: List<Int>,
+  idle_at: List<Int>,
+  rng: random.Rng,
+}
+  claim every camera in @cameras { camera.flash < @flashes.size }
+
+// Every device is ready at time 0. The seed decides the jitter.
+pub fn Rig.new(take flashes: List<Flash>, take cameras: List<Camera>, seed: Int) -> Rig {
+  require cameras.all(camera => camera.flash < flashes.size)
+
+  charged_at = List.filled(flashes.size, 0)
+  idle_at = List.filled(cameras.size, 0)
+  Rig { flashes, cameras, charged_at, idle_at, rng: random.new(seed) }
+}
+
+// Triggers a flash, and returns when it was alight, as the booth's light sensor reports it.
+pub fn Rig.fire(edit self, index: Size, trigger: Int) -> Span {
+  if trigger < @charged_at[index] { panic("a flash was triggered before it had recharged") }
+
+  flash = @flashes[index]
+  start = trigger + flash.delay + @rng.between(0, flash.jitter)
+  light = Span { start, end: start + flash.duration }
+  @charged_at[index] = light.end + flash.recharge
+  light
+}
+
+// Triggers a camera for a picture. It's busy until its bottom row has closed.
+pub fn Rig.expose(edit self, index: Size, trigger: Int) -> Sweep {
+  if trigger < @idle_at[index] { panic("a camera was triggered while it was busy") }
+
+  camera = @cameras[index]
+  top_opens = trigger + camera.delay + @rng.between(0, camera.jitter)
+  @idle_at[index] = top_opens + camera.readout + camera.exposure
+  Sweep { top_opens, readout: camera.readout, exposure: camera.exposure }
+}
+
+// Triggers a camera in bulb mode, and lets go when the light is out. A row can't close too soon in
+// that mode, so it's lit exactly if it opened before then.
+pub fn Rig.take_test_photo(edit self, index: Size, trigger: Int, light: Span) -> TestPhoto {
+  sweep = @expose(index, trigger)
+  @idle_at[index] = max(trigger, light.end)
+  TestPhoto {
+    is_top_lit: sweep.top_opens < light.end,
+    is_bottom_lit: sweep.top_opens + sweep.readout < light.end,
+  }
+}
