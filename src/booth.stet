@@ -1,0 +1,125 @@
+// Reads a booth file, which has a line for each flash, camera and jump. README.md has the format.
+import ./hardware { Camera, DeviceTime, Flash }
+import ./units
+
+// A year, which leaves an Int plenty of room for the waits that are added to it.
+type DueTime = Int where 0 <= it <= 365 * 24 * 3_600_000_000
+
+// `due` counts from when the test flashes are over.
+pub data Jump { name: Text, due: DueTime }
+
+// The cameras are in order around the ring, and the jumps in order of time.
+pub data Booth { flashes: List<Flash>, cameras: List<Camera>, jumps: List<Jump> }
+
+pub data Mistake { line_number: Int, message: Text }
+
+// A jump's name goes into a file's name.
+const name_bytes = ascii_set_where(c => c is 'a'..='z' | 'A'..='Z' | '0'..='9' | '-' | '_')
+
+// A line's settings, which are removed as they're read, so that any left over are unknown.
+type Settings { line_number: Int, unread: Map<Text, Text> }
+
+fn Settings.parse(line_number: Int, words: [Str]) -> Settings {
+  var settings = Settings { line_number, unread: Map() }
+  for word in words {
+    (key, some(value)) =
+      word.cut('=') else fail settings.mistake("expected KEY=VALUE, but found {word}")
+    if settings.unread.has(key) { fail settings.mistake("{key} is given twice") }
+    settings.unread[key] = value
+  }
+
+  settings
+}
+
+fn Settings.mistake(self, message: Str) -> Mistake {
+  Mistake { line_number: @line_number, message }
+}
+
+fn Settings.text(edit self, key: Str) -> Text {
+  @unread.swap_remove(key) else fail @mistake("{key} is missing")
+}
+
+fn Settings.time(edit self, key: Str) -> Int {
+  text = @text(key)
+  units.parse_time(text)
+    else fail @mistake("{key} has to be a time in whole microseconds, such as 80us, 1.5ms or 3s")
+}
+
+fn Settings.device_time(edit self, key: Str, least: Int = 0) -> DeviceTime {
+  time = @time(key)
+  if DeviceTime.of(time) is some(valid) and valid >= least { return valid }
+  fail @mistake("{key} has to be from {least}us to 3600s")
+}
+
+fn read_flash(name: Str, edit settings: Settings) -> Flash {
+  Flash(
+    name,
+    delay: settings.device_time("delay"),
+    jitter: settings.device_time("jitter"),
+    duration: settings.device_time("duration", least: 1),
+    recharge: settings.device_time("recharge"),
+  )
+}
+
+fn read_camera(name: Str, edit settings: Settings, flash_indexes: Map<Text, Size>) -> Camera {
+  angle_text = settings.text("angle")
+  angle = units.parse_degrees(angle_text)
+    else fail settings.mistake("angle has to be from 0 to 359.999 degrees")
+  flash_name = settings.text("flash")
+  flash = flash_indexes.get(flash_name)
+    else fail settings.mistake("no flash named {flash_name} comes before this line")
+  Camera(
+    name,
+    angle,
+    flash,
+    delay: settings.device_time("delay"),
+    jitter: settings.device_time("jitter"),
+    readout: settings.device_time("readout"),
+    exposure: settings.device_time("exposure", least: 1),
+  )
+}
+
+fn read_jump(name: Str, edit settings: Settings) -> Jump {
+  time = settings.time("at")
+  due = DueTime.of(time) else fail settings.mistake("at has to be from 0s to a year")
+  Jump { name, due }
+}
+
+pub fn parse(text: Str) -> Booth fails Mistake {
+  claim if succeeds {
+    every i in 1..result.cameras.size { result.cameras[i - 1].angle <= result.cameras[i].angle }
+  }
+
+  var booth = Booth { flashes: [], cameras: [], jumps: [] }
+  var flash_indexes = Map<Text, Size>(), camera_names = Set<Text>()
+  for index, line in text.lines() {
+    line_number = index + 1
+    words = line.cut('#').0.words().list()
+    if words.is_empty() { continue }
+    if words.size < 2 or words[1].skip(0, name_bytes) < words[1].size {
+      fail Mistake { line_number, message: "the second word has to be a name, of A-Z a-z 0-9 - _" }
+    }
+
+    name = words[1]
+    var settings = Settings.parse(line_number, words[2..])
+    match words[0] {
+      "flash" => {
+        if flash_indexes.has(name) { fail settings.mistake("two flashes are named {name}") }
+        flash_indexes[name] = booth.flashes.size
+        booth.flashes.push(read_flash(name, edit settings))
+      }
+      "camera" => {
+        if not camera_names.add(name) { fail settings.mistake("two cameras are named {name}") }
+        booth.cameras.push(read_camera(name, edit settings, flash_indexes))
+      }
+      "jump" => booth.jumps.push(read_jump(name, edit settings))
+      else => fail settings.mistake("a line has to start with flash, camera or jump")
+    }
+
+    for key, _ in settings.unread { fail settings.mistake("a {words[0]} has no setting {key}") }
+  }
+
+  booth.cameras.sort_by(camera => camera.angle)
+  booth.jumps.sort_by(jump => jump.due)
+  booth
+}

@@ -1,0 +1,60 @@
+const flash_line = "flash key delay=80us jitter=5us duration=1ms recharge=2s\n"
+const timings = "delay=50ms jitter=0.2ms readout=4ms exposure=8ms"
+
+test "reads every setting, past comments and blank lines" {
+  text = "# a booth\r\n\n{flash_line}camera a flash=key angle=22.5 {timings} # ok\njump jo at=3s"
+  expect parse(text) == Booth {
+    flashes: [Flash("key", 80, 5, 1_000, 2_000_000)],
+    cameras: [Camera("a", 22_500, 0, 50_000, 200, 4_000, 8_000)],
+    jumps: [Jump { name: "jo", due: 3_000_000 }],
+  }
+}
+
+test "cameras go in order of angle and jumps in order of time, with ties as in the file" {
+  var text: Text = flash_line
+  for (name, number) in [("c", 300), ("z", 90), ("b", 90), ("d", 5)] {
+    text.add("camera {name} angle={number} flash=key {timings}\njump {name} at={number}s\n")
+  }
+
+  booth = parse(text)
+  expect booth.cameras.map(camera => camera.name) == ["d", "z", "b", "c"]
+  expect booth.jumps.map(jump => jump.name) == ["d", "z", "b", "c"]
+}
+
+fn complaint(line: Str) -> Text {
+  _ = parse("{flash_line}camera a angle=0 flash=key {timings}\n{line}") catch mistake {
+    expect mistake.line_number == 3
+    return mistake.message
+  }
+
+  "none"
+}
+
+test "each mistake is explained, with its line" {
+  expect complaint("lamp x") == "a line has to start with flash, camera or jump"
+  expect complaint(each("jump", "jump at=1s", "jump ../x at=1s"))
+    == "the second word has to be a name, of A-Z a-z 0-9 - _"
+  expect complaint("jump x 1s") == "expected KEY=VALUE, but found 1s"
+  expect complaint("jump x") == "at is missing"
+  expect complaint("jump x at=1s at=2s") == "at is given twice"
+  expect complaint("jump x at=1s height=2") == "a jump has no setting height"
+  expect complaint("jump x at=1").starts_with("at has to be a time in whole microseconds")
+  expect complaint(each("jump x at=-1s", "jump x at=31536001s")) == "at has to be from 0s to a year"
+  expect complaint(flash_line) == "two flashes are named key"
+  expect complaint("flash x delay=3601s") == "delay has to be from 0us to 3600s"
+  expect complaint("flash x delay=0s jitter=0s duration=0s")
+    == "duration has to be from 1us to 3600s"
+  expect complaint("camera a") == "two cameras are named a"
+  expect complaint("camera b angle=360") == "angle has to be from 0 to 359.999 degrees"
+  expect complaint("camera b angle=1 flash=fill") == "no flash named fill comes before this line"
+}
+
+const wedding: [u8] = embed "../examples/wedding.booth"
+
+test "a damaged file is read or refused" (position: u16, new_byte: u8?) {
+  var bytes = copy wedding
+  index = Int(position) % bytes.size
+  if new_byte is some(byte) { bytes[index] = byte } else { bytes.truncate(index) }
+  booth = parse(bytes.utf8_lossy()) catch _ { return }
+  expect booth.cameras.all(camera => camera.flash < booth.flashes.size)
+}
