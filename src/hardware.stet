@@ -39,6 +39,8 @@ pub fn Flash.new(
   Flash { name, delay, jitter, duration, recharge }
 }
 
+pub spec fn Flash.true_delay(self) -> Int { @delay }
+
 // Thousandths of a degree around the ring.
 pub type Angle = Int where 0 <= it < 360_000
 
@@ -66,6 +68,10 @@ pub fn Camera.new(
 ) -> Camera {
   Camera { name, angle, flash, delay, jitter, readout, exposure }
 }
+
+pub spec fn Camera.true_top_delay(self) -> Int { @delay }
+
+pub spec fn Camera.true_bottom_delay(self) -> Int { @delay + @readout }
 
 // A GIF's sides are 16-bit numbers, and a rolling shutter needs a top row and a bottom row.
 pub type Side = Int where 2 <= it <= 65_535

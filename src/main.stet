@@ -3,14 +3,21 @@ import cli
 import io
 import system
 import ./booth
+import ./hardware { Rig }
+import ./measure
+import ./report
 
 // Times a ring of simulated cameras and flashes, so that every camera catches the same instant.
-data Options { booth: cli.File }
+data Options {
+  booth: cli.File,
+  tests: measure.TestCount = 64,  // how many times to test each flash
+  seed: Int = 1,                  // chooses the simulated jitter
+}
 
 Options is cli.Cli { booth as "BOOTH" }
 
 // The ways that a run can fail. Each one holds the message for the user.
-type Failure = bad_input(Text)
+type Failure = bad_input(Text) | write_failed(Text)
 
 fn read_booth(file: cli.File) -> booth.Booth {
   text = io.read_text(file.path()) catch e { fail Failure.bad_input("{e}") }
@@ -19,9 +26,15 @@ fn read_booth(file: cli.File) -> booth.Booth {
   }
 }
 
+fn print_section(text: Str) {
+  io.with_stdout(add => add(text)) catch e { fail Failure.write_failed("output was lost: {e}") }
+}
+
 fn run(options: Options) {
   setup = read_booth(options.booth)
-  Console.print("Ring: {setup.cameras.map(camera => camera.name).join(" ")}")
+  var rig = Rig(setup.flashes, setup.cameras, options.seed)
+  survey = measure.survey(edit rig, options.tests)
+  print_section(report.measurements(rig, survey, options.tests))
 }
 
 // Prints the message on standard error, with any control characters escaped, and returns the code.
@@ -34,6 +47,7 @@ fn main() -> u8 {
   run(options) catch failure {
     return match failure {
       :bad_input(message) => report_error(2, message)
+      :write_failed(message) => report_error(3, message)
     }
   }
 

@@ -11,13 +11,26 @@ const steady_booth = """
   jump bo at=6s
   """
 
+const steady_report = """
+  Delays in ms, from 64 tests of each flash in 126.133401 s
+
+  flash    lights after
+  key    0.100 to 0.100
+
+  camera  angle     top row opens  bottom row opens
+  front       0  50.000 to 50.000  52.000 to 52.000
+  slow       90  70.000 to 70.000  90.000 to 90.000
+  back      180  30.000 to 30.000  35.000 to 35.000
+
+  """
+
 fn with_booth(text: Str, scene: fn()) {
   scenarios.run(main, autostart: false, files: [("booth", text)], scene)
 }
 
 test "the report on a steady booth" with scenarios {
   with_booth(steady_booth, () => {
-    expect run_command("booth") == CommandResult { stdout: "Ring: front slow back\n" }
+    expect run_command("booth") == CommandResult { stdout: steady_report }
   })
 }
 

@@ -1,0 +1,182 @@
+// Measures each device's delays from test flashes.
+//
+// In each round every flash fires once, and the light sensor times it. Each camera is triggered so
+// that the light goes out a chosen time later, and its photo shows whether the top and bottom rows
+// had opened by then. That makes a binary search, in which jitter may make an answer late.
+import ./hardware { Camera, DeviceTime, Flash, Rig, Span, max_device_time }
+
+// With at most hours to a round, a million rounds keep the clock well inside an Int.
+pub type TestCount = Int where 1 <= it <= 1_000_000
+
+// The limits of a delay, including both.
+pub data Bounds { least: Int, most: Int }
+
+pub fn Bounds.spread(self) -> Int { @most - @least }
+
+// Whether the bounds allow for a delay, with any amount of jitter up to its limit.
+pub spec fn Bounds.allow_for(self, delay: Int, jitter: Int) -> Bool {
+  @least <= delay and delay + jitter <= @most
+}
+
+// What's known of a flash. `charged_at` is when it recovers from its last test.
+pub data FlashTiming { delay: Bounds, duration: DeviceTime, recharge: DeviceTime, charged_at: Int }
+
+// What's known of a camera: how long after a trigger its top and bottom rows open.
+pub data CameraTiming { flash: Size, top: Bounds, bottom: Bounds, exposure: DeviceTime }
+
+// The lists are in the rig's order. By `ended`, the last test is over.
+pub data Survey { flashes: List<FlashTiming>, cameras: List<CameraTiming>, ended: Int }
+
+// Closes in on a delay, which is from `least` to `most` before any jitter is added.
+type Gauge { least: Int = 0, most: Int = 2 * max_device_time, jitter: DeviceTime }
+
+spec fn Gauge.holds(self, delay: Int, jitter: Int) -> Bool {
+  @least <= delay <= @most and @jitter == jitter
+}
+
+// Records whether the device had responded within `elapsed` of its trigger, on one occasion.
+fn Gauge.record(edit self, elapsed: Int, had_responded: Bool) {
+  if had_responded {
+    @most = min(@most, elapsed - 1)
+  } else {
+    @least = max(@least, elapsed - @jitter)
+  }
+}
+
+fn Gauge.bounds(self) -> Bounds { Bounds { least: @least, most: @most + @jitter } }
+
+// Until a row has been seen lit, the search doubles its way up from a typical camera's delay.
+// Starting from the middle of the range would make each round take an hour.
+const first_probe = 64_000
+
+// Once the range is as narrow as the jitter, only a lucky early or late response can narrow it
+// more. So the probes move about within the jitter, by these eighths of it.
+const probe_eighths = [4, 2, 6, 1, 7]
+
+// How long after the trigger the next test should look at this row.
+fn Gauge.probe(self, turn: Size) -> Int {
+  middle = (@least + @most) / 2 + @jitter * probe_eighths[turn % probe_eighths.size] / 8
+  min(middle, 2 * @least + @jitter + first_probe) + 1
+}
+
+type CameraGauges { top: Gauge, bottom: Gauge }
+
+// The tests so far. Every flash has recharged by `charged_at`, and every camera is idle by `now`.
+type Bench {
+  flashes: List<Gauge>,
+  cameras: List<CameraGauges>,
+  lights: List<Span> = [],
+  charged_at: Int = 0,
+  now: Int = 0,
+}
+
+spec fn Bench.is_true_of(self, flashes: [Flash], cameras: [Camera]) -> Bool {
+  @flashes.size == flashes.size
+    and @cameras.size == cameras.size
+    and every i, flash in flashes { @flashes[i].holds(flash.true_delay(), flash.jitter) }
+    and every i, camera in cameras {
+      @cameras[i].top.holds(camera.true_top_delay(), camera.jitter)
+        and @cameras[i].bottom.holds(camera.true_bottom_delay(), camera.jitter)
+    }
+}
+
+// How long before the flashes to trigger each camera. Rounds aim at the top and bottom rows in
+// turn.
+fn Bench.head_starts(self, rig: Rig, round: Size) -> List<Int> {
+  List.filled_by(@cameras.size, i => {
+    flash = rig.cameras[i].flash
+    light_ends = @flashes[flash].least + @flashes[flash].jitter / 2 + rig.flashes[flash].duration
+    gauge = if round % 2 == 0 { @cameras[i].top } else { @cameras[i].bottom }
+    gauge.probe(round / 2) - light_ends
+  })
+}
+
+fn Bench.fire_flashes(edit self, edit rig: Rig, trigger: Int) {
+  proved require @is_true_of(rig.flashes, rig.cameras)
+  claim @is_true_of(rig.flashes, rig.cameras)
+
+  @lights.clear()
+  for i in 0..@flashes.size {
+    invariant @is_true_of(rig.flashes, rig.cameras)
+
+    light = rig.fire(i, trigger)
+    @flashes[i].record(light.start - trigger, had_responded: false)
+    @flashes[i].record(light.start - trigger + 1, had_responded: true)
+    @lights.push(light)
+    @charged_at = max(@charged_at, light.end + rig.flashes[i].recharge)
+    @now = max(@now, light.end)
+  }
+}
+
+fn Bench.run_round(edit self, edit rig: Rig, round: Size) {
+  proved require @is_true_of(rig.flashes, rig.cameras)
+  claim @is_true_of(rig.flashes, rig.cameras)
+
+  head_starts = @head_starts(rig, round)
+  var flash_trigger = @charged_at
+  for head_start in head_starts { flash_trigger = max(flash_trigger, @now + head_start) }
+  @fire_flashes(edit rig, flash_trigger)
+
+  for i, head_start in head_starts {
+    invariant @is_true_of(rig.flashes, rig.cameras)
+
+    trigger = flash_trigger - head_start
+    light = @lights[rig.cameras[i].flash]
+    photo = rig.take_test_photo(i, trigger, light)
+    @cameras[i].top.record(light.end - trigger, photo.is_top_lit)
+    @cameras[i].bottom.record(light.end - trigger, photo.is_bottom_lit)
+    @now = max(@now, trigger)
+  }
+}
+
+// Whether each device's real delays, with any jitter, are within what was measured.
+pub spec fn Survey.is_true_of(self, flashes: [Flash], cameras: [Camera]) -> Bool {
+  @flashes.size == flashes.size
+    and @cameras.size == cameras.size
+    and every i, flash in flashes {
+      @flashes[i].delay.allow_for(flash.true_delay(), flash.jitter)
+        and @flashes[i].duration == flash.duration
+        and @flashes[i].recharge == flash.recharge
+    }
+    and every i, camera in cameras {
+      @cameras[i].top.allow_for(camera.true_top_delay(), camera.jitter)
+        and @cameras[i].bottom.allow_for(camera.true_bottom_delay(), camera.jitter)
+        and @cameras[i].exposure == camera.exposure
+        and @cameras[i].flash == camera.flash
+    }
+}
+
+// Tests a rig that hasn't been used yet.
+pub fn survey(edit rig: Rig, tests: TestCount) -> Survey {
+  claim result.is_true_of(rig.flashes, rig.cameras)
+
+  var bench = Bench {
+    flashes: rig.flashes.map(flash => Gauge { jitter: flash.jitter }),
+    cameras: rig.cameras.map(camera => CameraGauges {
+      top: Gauge { jitter: camera.jitter },
+      bottom: Gauge { jitter: camera.jitter },
+    }),
+  }
+
+  for round in 0..tests {
+    invariant bench.is_true_of(rig.flashes, rig.cameras)
+
+    bench.run_round(edit rig, round)
+  }
+
+  Survey {
+    flashes: List.filled_by(rig.flashes.size, i => FlashTiming {
+      delay: bench.flashes[i].bounds(),
+      duration: rig.flashes[i].duration,
+      recharge: rig.flashes[i].recharge,
+      charged_at: bench.lights[i].end + rig.flashes[i].recharge,
+    }),
+    cameras: List.filled_by(rig.cameras.size, i => CameraTiming {
+      flash: rig.cameras[i].flash,
+      top: bench.cameras[i].top.bounds(),
+      bottom: bench.cameras[i].bottom.bounds(),
+      exposure: rig.cameras[i].exposure,
+    }),
+    ended: bench.now,
+  }
+}

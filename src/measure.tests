@@ -1,0 +1,58 @@
+fn measured(flash: Flash, camera: Camera, tests: TestCount, seed: Int = 1) -> Survey {
+  var rig = Rig([flash], [camera], seed)
+  survey(edit rig, tests)
+}
+
+fn exactly(delay: Int) -> Bounds { Bounds { least: delay, most: delay } }
+
+test "without jitter, any delay is found to the microsecond" (
+  flash_delay: DeviceTime,
+  delay: DeviceTime,
+  readout: DeviceTime,
+  recharge: DeviceTime,
+) {
+  flash = Flash("key", flash_delay, 0, 500, recharge)
+  found = measured(flash, Camera("a", 0, 0, delay, 0, readout, 9_000), tests: 120)
+  expect found.flashes[0].delay == exactly(flash_delay)
+  expect found.cameras[0].top == exactly(delay)
+    and found.cameras[0].bottom == exactly(delay + readout)
+}
+
+test "the truth is within the bounds, however few the tests" (
+  flash_delay: DeviceTime,
+  flash_jitter: DeviceTime,
+  delay: DeviceTime,
+  jitter: DeviceTime,
+  readout: DeviceTime,
+  tests: u8,
+  seed: Int,
+) {
+  flash = Flash("key", flash_delay, flash_jitter, 500, 0)
+  found = measured(flash, Camera("a", 0, 0, delay, jitter, readout, 9_000), Int(tests) + 1, seed)
+  light = found.flashes[0].delay
+  CameraTiming { top, bottom, .. } = found.cameras[0]
+  expect light.least <= flash_delay and flash_delay + flash_jitter <= light.most
+  expect top.least <= delay and delay + jitter <= top.most
+  expect bottom.least <= delay + readout and delay + readout + jitter <= bottom.most
+}
+
+test "64 tests leave less than three times the jitter in doubt, and 1,000 little more than it" {
+  jitter = each(100, 2_000, 9_000)
+  seed = each(1..=20)
+  flash = Flash("key", 200, 20, 500, 2_000_000)
+  camera = Camera("a", 0, 0, 140_000, jitter, 18_000, 33_000)
+
+  quick = measured(flash, camera, 64, seed).cameras[0]
+  expect quick.top.spread() < 3 * jitter and quick.bottom.spread() < 3 * jitter
+
+  careful = measured(flash, camera, 1_000, seed).cameras[0]
+  expect careful.top.spread() < jitter * 3 / 2 and careful.bottom.spread() < jitter * 3 / 2
+}
+
+test "the tests wait for the flash to recharge, and no longer" {
+  found = measured(Flash("key", 0, 0, 1_000, 2_000_000), Camera("a", 0, 0, 50_000, 0, 0, 9_000), 3)
+
+  // The first light goes out one probe after the start, and two more follow it.
+  expect found.ended == first_probe + 1 + 2 * 2_001_000
+  expect found.flashes[0].charged_at == found.ended + 2_000_000
+}
