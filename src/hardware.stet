@@ -12,6 +12,8 @@ pub type DeviceTime = Int where 0 <= it <= max_device_time
 // The time from `start` up to, but not including, `end`.
 pub data Span { start: Int, end: Int }
 
+pub fn Span.length(self) -> Int { @end - @start }
+
 pub fn Span.covers(self, other: Span) -> Bool { @start <= other.start and other.end <= @end }
 
 // If the spans don't meet, the result ends before it starts.

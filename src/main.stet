@@ -5,6 +5,7 @@ import system
 import ./booth
 import ./hardware { Rig }
 import ./measure
+import ./plan
 import ./report
 
 // Times a ring of simulated cameras and flashes, so that every camera catches the same instant.
@@ -16,8 +17,8 @@ data Options {
 
 Options is cli.Cli { booth as "BOOTH" }
 
-// The ways that a run can fail. Each one holds the message for the user.
-type Failure = bad_input(Text) | write_failed(Text)
+// The ways that a run can fail.
+type Failure = no_camera_fits | bad_input(Text) | write_failed(Text)
 
 fn read_booth(file: cli.File) -> booth.Booth {
   text = io.read_text(file.path()) catch e { fail Failure.bad_input("{e}") }
@@ -35,6 +36,10 @@ fn run(options: Options) {
   var rig = Rig(setup.flashes, setup.cameras, options.seed)
   survey = measure.survey(edit rig, options.tests)
   print_section(report.measurements(rig, survey, options.tests))
+
+  triggers = plan.make(survey)
+  print_section(report.triggers(rig, triggers))
+  if triggers.roles.all(role => role is :left_out(_)) { fail Failure.no_camera_fits }
 }
 
 // Prints the message on standard error, with any control characters escaped, and returns the code.
@@ -46,6 +51,7 @@ fn main() -> u8 {
   options = cli.read<Options>("frozen-moment") catch e { return cli.report(e) }
   run(options) catch failure {
     return match failure {
+      :no_camera_fits => report_error(1, "no camera fits, so there's nothing to shoot")
       :bad_input(message) => report_error(2, message)
       :write_failed(message) => report_error(3, message)
     }

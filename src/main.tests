@@ -22,6 +22,17 @@ const steady_report = """
   slow       90  70.000 to 70.000  90.000 to 90.000
   back      180  30.000 to 30.000  35.000 to 35.000
 
+  Triggers in ms, counted from the instant
+
+  flash  trigger   light falls in    all rows open
+  key     -0.599  -0.499 to 0.501  -1.499 to 1.501
+
+  frame  camera  flash  trigger
+      1  front   key    -54.499
+      2  back    key    -36.499
+
+  Left out slow: its rows are surely all open for 0.000 ms, and flash key needs 1.000 ms
+
   """
 
 fn with_booth(text: Str, scene: fn()) {
@@ -40,5 +51,17 @@ test "bad input exits with 2, and says where the mistake is" with scenarios {
       == CommandResult { exit_code: 2, stderr: "frozen-moment: booth:2: at is missing\n" }
     expect run_command("x")
       == CommandResult { exit_code: 2, stderr: "frozen-moment: \"x\": no such file or folder\n" }
+  })
+}
+
+test "if no camera fits, each is named and it exits with 1" with scenarios {
+  with_booth(steady_booth.replace("100us jitter=0us", "100us jitter=1ms"), () => {
+    result = run_command("booth")
+    expect result.exit_code == 1
+    expect result.stderr == "frozen-moment: no camera fits, so there's nothing to shoot\n"
+    expect result.stdout.contains("key     unused")
+    for name in ["front", "slow", "back"] {
+      expect result.stdout.contains("Left out {name}: flash key is too unsteady")
+    }
   })
 }

@@ -2,6 +2,7 @@
 import unicode
 import ./hardware { Rig }
 import ./measure { Bounds, Survey }
+import ./plan { Firing, Plan, Reason }
 import ./units { degrees, milliseconds, seconds }
 
 fn range(from: Int, to: Int) -> Text { "{milliseconds(from)} to {milliseconds(to)}" }
@@ -22,4 +23,45 @@ pub fn measurements(rig: Rig, survey: Survey, tests: Int) -> Text {
     + unicode.format_table(flashes, [:left, :right])
     + "\n"
     + unicode.format_table(cameras, [:left, :right, :right, :right])
+}
+
+fn explanation(reason: Reason, flash_name: Str) -> Text {
+  match reason {
+    :unsteady_flash => "flash {flash_name} is too unsteady to be sure of the instant"
+    :short_window(has, needs) => "its rows are surely all open for {milliseconds(has)} ms, "
+      + "and flash {flash_name} needs {milliseconds(needs)} ms"
+  }
+}
+
+pub fn triggers(rig: Rig, plan: Plan) -> Text {
+  var flashes: List<List<Text>> = [["flash", "trigger", "light falls in", "all rows open"]]
+  for i, flash in rig.flashes {
+    if plan.firings[i] is some(Firing { trigger, light, open }) {
+      flashes.push([
+        flash.name,
+        milliseconds(trigger),
+        range(light.start, light.end),
+        range(open.start, open.end),
+      ])
+    } else {
+      flashes.push([flash.name, "unused"])
+    }
+  }
+
+  var cameras: List<List<Text>> = [["frame", "camera", "flash", "trigger"]], left_out = ""
+  for i, camera in rig.cameras {
+    flash_name = rig.flashes[camera.flash].name
+    match plan.roles[i] {
+      :triggered_at(trigger) =>
+        cameras.push(["{cameras.size}", camera.name, flash_name, milliseconds(trigger)])
+      :left_out(reason) =>
+        left_out.add("Left out {camera.name}: {explanation(reason, flash_name)}\n")
+    }
+  }
+
+  "\nTriggers in ms, counted from the instant\n\n"
+    + unicode.format_table(flashes, [:left, :right, :right, :right])
+    + "\n"
+    + unicode.format_table(cameras, [:right, :left, :left, :right])
+    + if left_out.is_empty() { "" } else { "\n{left_out}" }
 }

@@ -1,0 +1,125 @@
+// Decides when to trigger each device, from the measurements alone. Times here count from the
+// instant that's to be caught, so one plan serves for every jump.
+import ./hardware { Span }
+import ./measure { Bounds, CameraTiming, FlashTiming, Survey }
+
+pub type Reason =
+  | unsteady_flash                      // Its flash might be dark at the instant.
+  | short_window(has: Int, needs: Int)  // Its rows aren't all surely open for long enough.
+
+pub type Role = triggered_at(Int) | left_out(Reason)
+
+// The flash's light is sure to fall within `light`, and every row of all its cameras is sure to be
+// open throughout `open`.
+pub data Firing { trigger: Int, light: Span, open: Span }
+
+// The lists are in the survey's order. A flash with no camera to light has no firing.
+pub data Plan { firings: List<Firing?>, roles: List<Role> }
+
+// The flash has begun by time 0 even if it's late, and isn't over even if it's early.
+pub spec fn lights_the_instant(flash: FlashTiming, trigger: Int) -> Bool {
+  trigger + flash.delay.most <= 0 and 0 < trigger + flash.delay.least + flash.duration
+}
+
+// Late rows open before an early flash begins, and early rows close after a late one ends.
+pub spec fn catches_the_light(
+  camera: CameraTiming,
+  camera_trigger: Int,
+  flash: FlashTiming,
+  flash_trigger: Int,
+) -> Bool {
+  earliest_light = flash_trigger + flash.delay.least
+  latest_dark = flash_trigger + flash.delay.most + flash.duration
+  camera_trigger + camera.top.most <= earliest_light
+    and camera_trigger + camera.bottom.most <= earliest_light
+    and latest_dark <= camera_trigger + camera.top.least + camera.exposure
+    and latest_dark <= camera_trigger + camera.bottom.least + camera.exposure
+}
+
+// When a row is open, however early or late it opens.
+fn sure_row(opens: Bounds, exposure: Int, trigger: Int) -> Span {
+  Span { start: trigger + opens.most, end: trigger + opens.least + exposure }
+}
+
+// When every row is open. The rows in between open after the top and close before the bottom.
+fn sure_window(camera: CameraTiming, trigger: Int) -> Span {
+  sure_row(camera.top, camera.exposure, trigger)
+    .intersect(sure_row(camera.bottom, camera.exposure, trigger))
+}
+
+fn possible_light(flash: FlashTiming, trigger: Int) -> Span {
+  Span { start: trigger + flash.delay.least, end: trigger + flash.delay.most + flash.duration }
+}
+
+// The trigger that centers the flash's light on the instant.
+fn flash_trigger(flash: FlashTiming) -> Int {
+  -flash.delay.most - (flash.duration - 1 - flash.delay.spread()) / 2
+}
+
+// Centers the camera's window on its flash's light.
+fn role_of(camera: CameraTiming, flash: FlashTiming) -> Role {
+  claim if result is :triggered_at(trigger) {
+    lights_the_instant(flash, flash_trigger(flash))
+      and catches_the_light(camera, trigger, flash, flash_trigger(flash))
+  }
+
+  claim if result is :left_out(_) { cannot_fit(camera, flash) }
+
+  if flash.delay.spread() >= flash.duration { return :left_out(:unsteady_flash) }
+
+  light = possible_light(flash, flash_trigger(flash))
+  window = sure_window(camera, 0)
+  slack = window.length() - light.length()
+  if slack < 0 {
+    return :left_out(:short_window(max(window.length(), 0), light.length()))
+  }
+
+  :triggered_at(light.start - slack / 2 - window.start)
+}
+
+// No pair of triggers would do.
+pub spec fn cannot_fit(camera: CameraTiming, flash: FlashTiming) -> Bool {
+  every camera_at: Int, flash_at: Int {
+    not (lights_the_instant(flash, flash_at)
+      and catches_the_light(camera, camera_at, flash, flash_at))
+  }
+}
+
+// Each camera that's triggered has a flash that lights the instant, and catches all of its light.
+pub spec fn Plan.is_safe_for(self, survey: Survey) -> Bool {
+  @roles.size == survey.cameras.size
+    and @firings.size == survey.flashes.size
+    and every i, camera in survey.cameras {
+      if @roles[i] is :triggered_at(trigger) {
+        camera.flash < @firings.size
+          and @firings[camera.flash] is some(firing)
+          and lights_the_instant(survey.flashes[camera.flash], firing.trigger)
+          and catches_the_light(camera, trigger, survey.flashes[camera.flash], firing.trigger)
+      }
+    }
+}
+
+pub fn make(survey: Survey) -> Plan {
+  claim result.is_safe_for(survey)
+  claim every i, camera in survey.cameras {
+    if result.roles[i] is :left_out(_) { cannot_fit(camera, survey.flashes[camera.flash]) }
+  }
+
+  roles = survey.cameras.map(camera => role_of(camera, survey.flashes[camera.flash]))
+  var firings: List<Firing?> = List.filled(survey.flashes.size, none)
+  for i, camera in survey.cameras {
+    :triggered_at(camera_trigger) = roles[i] else continue
+    flash = survey.flashes[camera.flash]
+    trigger = flash_trigger(flash)
+    window = sure_window(camera, camera_trigger)
+    open = if firings[camera.flash] is some(so_far) {
+      so_far.open.intersect(window)
+    } else {
+      window
+    }
+
+    firings[camera.flash] = Firing { trigger, light: possible_light(flash, trigger), open }
+  }
+
+  Plan { firings, roles }
+}
