@@ -7,6 +7,7 @@ import ./hardware { Rig }
 import ./measure
 import ./plan
 import ./report
+import ./schedule
 
 // Times a ring of simulated cameras and flashes, so that every camera catches the same instant.
 data Options {
@@ -40,6 +41,9 @@ fn run(options: Options) {
   triggers = plan.make(survey)
   print_section(report.triggers(rig, triggers))
   if triggers.roles.all(role => role is :left_out(_)) { fail Failure.no_camera_fits }
+
+  slots = schedule.make(survey, triggers, setup.jumps.map(jump => jump.due))
+  print_section(report.timetable(rig, survey, setup.jumps, slots))
 }
 
 // Prints the message on standard error, with any control characters escaped, and returns the code.

@@ -33,6 +33,12 @@ const steady_report = """
 
   Left out slow: its rows are surely all open for 0.000 ms, and flash key needs 1.000 ms
 
+  Jumps in s, counted from the end of the tests
+
+  jump  name       due    caught  waits for
+     1  ann   5.000000  5.000000
+     2  bo    6.000000  7.001100  flash key
+
   """
 
 fn with_booth(text: Str, scene: fn()) {

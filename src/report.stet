@@ -1,8 +1,10 @@
 // The text that the command prints, a section at a time.
 import unicode
+import ./booth { Jump }
 import ./hardware { Rig }
 import ./measure { Bounds, Survey }
 import ./plan { Firing, Plan, Reason }
+import ./schedule { Slot }
 import ./units { degrees, milliseconds, seconds }
 
 fn range(from: Int, to: Int) -> Text { "{milliseconds(from)} to {milliseconds(to)}" }
@@ -64,4 +66,24 @@ pub fn triggers(rig: Rig, plan: Plan) -> Text {
     + "\n"
     + unicode.format_table(cameras, [:right, :left, :left, :right])
     + if left_out.is_empty() { "" } else { "\n{left_out}" }
+}
+
+pub fn timetable(rig: Rig, survey: Survey, jumps: [Jump], slots: [Slot]) -> Text {
+  if jumps.is_empty() { return "" }
+
+  var rows: List<List<Text>> = [["jump", "name", "due", "caught", "waits for"]]
+  for i, jump in jumps {
+    caught = slots[i].instant - survey.ended
+    var row: List<Text> = ["{i + 1}", jump.name, seconds(jump.due), seconds(caught)]
+    match slots[i].held_by {
+      some(:flash(index)) => row.push("flash {rig.flashes[index].name}")
+      some(:camera(index)) => row.push("camera {rig.cameras[index].name}")
+      none => {}
+    }
+
+    rows.push(row)
+  }
+
+  "\nJumps in s, counted from the end of the tests\n\n"
+    + unicode.format_table(rows, [:right, :left, :right, :right])
 }
