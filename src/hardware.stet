@@ -14,6 +14,8 @@ pub data Span { start: Int, end: Int }
 
 pub fn Span.length(self) -> Int { @end - @start }
 
+pub fn Span.middle(self) -> Int { @start + @length() / 2 }
+
 pub fn Span.covers(self, other: Span) -> Bool { @start <= other.start and other.end <= @end }
 
 // If the spans don't meet, the result ends before it starts.
@@ -42,6 +44,11 @@ pub fn Flash.new(
 }
 
 pub spec fn Flash.true_delay(self) -> Int { @delay }
+
+// Whether the flash might give this light for this trigger.
+pub spec fn Flash.can_give(self, light: Span, trigger: Int) -> Bool {
+  @delay <= light.start - trigger <= @delay + @jitter and light.end == light.start + @duration
+}
 
 // Thousandths of a degree around the ring.
 pub type Angle = Int where 0 <= it < 360_000

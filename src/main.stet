@@ -8,6 +8,7 @@ import ./measure
 import ./plan
 import ./report
 import ./schedule
+import ./shoot
 
 // Times a ring of simulated cameras and flashes, so that every camera catches the same instant.
 data Options {
@@ -44,6 +45,11 @@ fn run(options: Options) {
 
   slots = schedule.make(survey, triggers, setup.jumps.map(jump => jump.due))
   print_section(report.timetable(rig, survey, setup.jumps, slots))
+
+  for i, jump in setup.jumps {
+    frames = shoot.jump(edit rig, proof_only(survey), triggers, slots[i].instant)
+    print_section(report.shot(i + 1, jump, frames))
+  }
 }
 
 // Prints the message on standard error, with any control characters escaped, and returns the code.

@@ -39,6 +39,9 @@ const steady_report = """
      1  ann   5.000000  5.000000
      2  bo    6.000000  7.001100  flash key
 
+  Shot ann: 2 frames, 0.000 ms apart at most
+  Shot bo: 2 frames, 0.000 ms apart at most
+
   """
 
 fn with_booth(text: Str, scene: fn()) {

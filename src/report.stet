@@ -5,6 +5,7 @@ import ./hardware { Rig }
 import ./measure { Bounds, Survey }
 import ./plan { Firing, Plan, Reason }
 import ./schedule { Slot }
+import ./shoot { Frame }
 import ./units { degrees, milliseconds, seconds }
 
 fn range(from: Int, to: Int) -> Text { "{milliseconds(from)} to {milliseconds(to)}" }
@@ -86,4 +87,10 @@ pub fn timetable(rig: Rig, survey: Survey, jumps: [Jump], slots: [Slot]) -> Text
 
   "\nJumps in s, counted from the end of the tests\n\n"
     + unicode.format_table(rows, [:right, :left, :right, :right])
+}
+
+pub fn shot(number: Int, jump: Jump, frames: [Frame]) -> Text {
+  spread = shoot.spread(frames) else panic("nothing is shot unless a camera fits")
+  gap = if number == 1 { "\n" } else { "" }
+  "{gap}Shot {jump.name}: {frames.size.with_noun("frame", "frames")}, {milliseconds(spread)} ms apart at most\n"
 }

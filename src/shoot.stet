@@ -1,0 +1,61 @@
+// Carries out the plan on the simulated rig, for one jump.
+import ./hardware { Rig, Side, Span, Sweep }
+import ./measure { Survey }
+import ./plan { Plan }
+
+// What really happened to one camera: when its rows were open, and when its flash was alight.
+pub data Frame { camera: Size, sweep: Sweep, light: Span }
+
+// Every row is open for the whole flash, whatever the height of the picture.
+pub spec fn Frame.has_no_dark_band(self) -> Bool {
+  every height: Side, row: Int {
+    if 0 <= row < height {
+      opens = @sweep.top_opens + @sweep.readout * row / (height - 1)
+      opens <= @light.start and @light.end <= opens + @sweep.exposure
+    }
+  }
+}
+
+fn fire_flashes(edit rig: Rig, plan: Plan, instant: Int) -> List<Span?> {
+  proved require plan.firings.size == rig.flashes.size
+  claim result.size == plan.firings.size
+  claim every i, planned in plan.firings {
+    if planned is some(firing) {
+      result[i] is some(light) and rig.flashes[i].can_give(light, instant + firing.trigger)
+    }
+  }
+
+  var lights = List<Span?>()
+  for i, planned in plan.firings {
+    lights.push(if planned is some(firing) { rig.fire(i, instant + firing.trigger) } else { none })
+  }
+
+  lights
+}
+
+// Returns a frame from each camera that isn't left out, in order around the ring.
+pub fn jump(edit rig: Rig, survey: ProofOnly<Survey>, plan: Plan, instant: Int) -> List<Frame> {
+  proved require survey.is_true_of(rig.flashes, rig.cameras) and plan.is_safe_for(survey)
+  claim every frame in result { frame.has_no_dark_band() }
+  claim every frame in result { frame.light.start <= instant < frame.light.end }
+  claim every i in 1..result.size { result[i - 1].camera < result[i].camera }
+  claim every i, role in plan.roles {
+    (role is :triggered_at(_)) == any frame in result { frame.camera == i }
+  }
+
+  lights = fire_flashes(edit rig, plan, instant)
+  var frames = List<Frame>()
+  for camera, role in plan.roles {
+    :triggered_at(trigger) = role else continue
+    light = lights[rig.cameras[camera].flash] else panic("a camera in the plan has a flash")
+    frames.push(Frame { camera, sweep: rig.expose(camera, instant + trigger), light })
+  }
+
+  frames
+}
+
+// How far apart the middles of the first and last flashes were.
+pub fn spread(frames: [Frame]) -> Int? {
+  middles = frames.map(frame => frame.light.middle())
+  (try middles.max()) - (try middles.min())
+}

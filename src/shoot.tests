@@ -1,0 +1,53 @@
+import ./hardware { Camera, DeviceTime, Flash }
+import ./measure
+import ./schedule
+
+// Measures, plans and shoots three jumps that are all due at once. The rig panics if a device is
+// triggered too soon. Returns the cameras that gave frames.
+fn check_session(flashes: [Flash], cameras: [Camera], tests: Int, seed: Int) -> List<Size> {
+  var rig = Rig(flashes, cameras, seed)
+  survey = measure.survey(edit rig, tests)
+  triggers = plan.make(survey)
+  kept = List.filled_by(cameras.size, i => i).filter(i => triggers.roles[i] is :triggered_at(_))
+  for slot in schedule.make(survey, triggers, [0, 0, 0]) {
+    frames = jump(edit rig, proof_only(survey), triggers, slot.instant)
+    expect frames.map(frame => frame.camera) == kept
+    for frame in frames {
+      expect frame.light.start <= slot.instant < frame.light.end
+      for row in 0..7 { expect frame.sweep.row_span(row, 7).covers(frame.light) }
+    }
+  }
+
+  kept.map(i => Size(i))
+}
+
+// Times of a few microseconds make exact fits and near misses common.
+type Tiny = Int where 0 <= it <= 6
+
+test "every row catches the whole flash, in rigs that barely fit" (
+  flash_sizes: [[Tiny; 4]; 2],
+  camera_sizes: List<[Tiny; 5]>,
+  tests: u8,
+  seed: Int,
+) {
+  flashes = flash_sizes.map(n => Flash("f", n[0], n[1] / 2, n[2] + 1, n[3] * 9))
+  cameras = camera_sizes.map(n => Camera("c", 0, n[0] % 2, n[1] * 9, n[2], n[3], n[4] * 4 + 1))
+  _ = check_session(flashes, cameras, Int(tests) + 1, seed)
+}
+
+test "every row catches the whole flash, with times of any size" (n: [DeviceTime; 8], seed: Int) {
+  flash = Flash("f", n[0], n[1], n[2], n[3])
+  _ = check_session([flash], [Camera("c", 0, 0, n[4], n[5], n[6], n[7])], 120, seed)
+}
+
+test "a camera that fits exactly is kept, and one that's a microsecond short is left out" {
+  cameras = [5_500, 5_499, 5_501].map(exposure => Camera("c", 0, 0, 70_000, 0, 5_000, exposure))
+  expect check_session([Flash("f", 90, 0, 500, 2_000_000)], cameras, 64, 1) == [0, 2]
+}
+
+test "too few tests leave a good camera out, and don't spoil its picture" {
+  flashes = [Flash("f", 90, 10, 500, 2_000_000)]
+  cameras = [Camera("c", 0, 0, 70_000, 100, 5_000, 8_000)]
+  expect check_session(flashes, cameras, 4, 1).is_empty()
+  expect check_session(flashes, cameras, 24, 1) == [0]
+}
