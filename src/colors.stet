@@ -19,6 +19,8 @@ pub table Material | red: Int | green: Int | blue: Int {
 
 const shades = 16
 
+pub const black: u8 = 0
+
 // `brightness` runs from 0, which is black, to 1.
 pub fn pixel(material: Material, brightness: F64) -> u8 {
   u8(Int(material) * shades + (brightness * F64(shades - 1) + 0.5).to_int_clamped(0, shades - 1))

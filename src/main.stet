@@ -1,11 +1,16 @@
-// frozen-moment BOOTH
+// frozen-moment BOOTH [--out FOLDER]
+//
+// Measures the booth, plans its triggers, schedules its jumps and shoots them, and reports on each
+// stage. This is the only module that reads or writes anything.
 import cli
 import io
 import system
+import ./album { Take }
 import ./booth
-import ./hardware { Rig }
+import ./hardware { Camera, Rig, Side }
 import ./measure
 import ./plan
+import ./render { Format }
 import ./report
 import ./schedule
 import ./shoot
@@ -13,11 +18,14 @@ import ./shoot
 // Times a ring of simulated cameras and flashes, so that every camera catches the same instant.
 data Options {
   booth: cli.File,
+  out: cli.File?,                 // save each jump's pictures in this folder
+  width: Side = 160,              // of a frame, in pixels
+  height: Side = 200,             // of a frame, in pixels
   tests: measure.TestCount = 64,  // how many times to test each flash
   seed: Int = 1,                  // chooses the simulated jitter
 }
 
-Options is cli.Cli { booth as "BOOTH" }
+Options is cli.Cli { booth as "BOOTH", out as "-o --out FOLDER" }
 
 // The ways that a run can fail.
 type Failure = no_camera_fits | bad_input(Text) | write_failed(Text)
@@ -33,6 +41,22 @@ fn print_section(text: Str) {
   io.with_stdout(add => add(text)) catch e { fail Failure.write_failed("output was lost: {e}") }
 }
 
+// Each file appears whole or not at all.
+fn save_pictures(folder: Path, stem: Str, shot: Take, cameras: [Camera], format: Format) {
+  layout = album.sheet_layout(shot.frames.size, format)
+    else fail Failure.bad_input("a sheet of these frames would be over 65,535 pixels on a side")
+  {
+    io.make_folders(folder)
+    io.save_with("{folder}/{stem}-orbit.gif", add => album.write_orbit(shot, cameras, format, add))
+    io.save_with(
+      "{folder}/{stem}-sheet.gif",
+      add => album.write_sheet(shot, cameras, format, layout, add),
+    )
+  } catch e {
+    fail Failure.write_failed("{e}")
+  }
+}
+
 fn run(options: Options) {
   setup = read_booth(options.booth)
   var rig = Rig(setup.flashes, setup.cameras, options.seed)
@@ -46,9 +70,16 @@ fn run(options: Options) {
   slots = schedule.make(survey, triggers, setup.jumps.map(jump => jump.due))
   print_section(report.timetable(rig, survey, setup.jumps, slots))
 
-  for i, jump in setup.jumps {
-    frames = shoot.jump(edit rig, proof_only(survey), triggers, slots[i].instant)
-    print_section(report.shot(i + 1, jump, frames))
+  format = Format { width: options.width, height: options.height }
+  for guest, jump in setup.jumps {
+    instant = slots[guest].instant
+    frames = shoot.jump(edit rig, proof_only(survey), triggers, instant)
+    if options.out is some(folder) {
+      shot = Take { guest, instant, frames }
+      save_pictures(folder.path(), "{guest + 1}-{jump.name}", shot, rig.cameras, format)
+    }
+
+    print_section(report.shot(guest + 1, jump, frames))
   }
 }
 

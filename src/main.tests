@@ -1,5 +1,6 @@
 // These tests run the real main on a simulated machine.
-import server/scenarios { CommandResult, run_command }
+import server/scenarios { CommandResult, read_file_bytes, run_command }
+import ./gif_reader
 
 // Nothing here has jitter, so every number in the report can be worked out by hand.
 const steady_booth = """
@@ -72,5 +73,38 @@ test "if no camera fits, each is named and it exits with 1" with scenarios {
     for name in ["front", "slow", "back"] {
       expect result.stdout.contains("Left out {name}: flash key is too unsteady")
     }
+  })
+}
+
+fn saved(path: Str) -> gif_reader.Pictures {
+  gif_reader.decode(read_file_bytes(path) else panic("{path} wasn't saved"))
+}
+
+test "--out saves both pictures of each jump, and a left-out camera changes no other frame"
+    with scenarios {
+  with_booth(steady_booth, () => {
+    expect run_command("booth --out a/b --width 8 --height 10")
+      == CommandResult { stdout: steady_report }
+    sheet = saved("a/b/1-ann-sheet.gif")
+    expect (sheet.width, sheet.height) == (16, 10)
+    two = saved("a/b/2-bo-orbit.gif").pixels
+
+    scenarios.write_file("mended", steady_booth.replace("exposure=10ms", "exposure=30ms"))
+    expect run_command("mended --out c --width 8 --height 10").exit_code == 0
+    three = saved("c/2-bo-orbit.gif").pixels
+    expect Set.of(three).size == 3 and two == [three[0], three[2]]
+  })
+}
+
+test "pictures that can't be saved are reported" with scenarios {
+  with_booth(steady_booth, () => {
+    too_wide = run_command("booth --out a --width 40000")
+    expect too_wide.exit_code == 2 and read_file_bytes("a/1-ann-orbit.gif") is none
+    expect too_wide.stderr
+      == "frozen-moment: a sheet of these frames would be over 65,535 pixels on a side\n"
+
+    scenarios.write_file("taken", "")
+    blocked = run_command("booth --out taken")
+    expect blocked.exit_code == 3 and not blocked.stdout.contains("Shot ann")
   })
 }

@@ -153,7 +153,7 @@ pub fn View.draw_row(edit self, y: Int, edit row: [u8], edit depths: [F64]) {
 
   lit = lit_span(@frame, y, @height)
   if lit.length() <= 0 {
-    row.fill(pixel(:ink, 0.0))
+    row.fill(colors.black)
     return
   }
 

@@ -1,29 +1,48 @@
 #!/bin/sh
-# Tests the output and exit codes of the built program, $PROGRAM. It runs in an empty folder.
+# Runs the built program, $PROGRAM, on the sample booth and on a very large one.
 set -eu
 
-# Runs a command, saves what it prints in the files out and err, and checks its exit code.
-expect_exit() {
-  expected_code=$1
-  shift
-  code=0
-  "$@" > out 2> err || code=$?
-  if [ "$code" != "$expected_code" ]; then
-    echo "$*: expected exit code $expected_code, but got $code: $(cat err)"
-    exit 1
-  fi
-}
-
-expect_text() {
-  grep -qF -- "$2" "$1" || { echo "expected '$2' in $1, but got: $(cat "$1")"; exit 1; }
+expect_line() {
+  grep -q -- "$1" report || { echo "expected '$1' in the report"; exit 1; }
 }
 
 booth="$(dirname "$0")/../examples/wedding.booth"
-expect_exit 0 "$PROGRAM" "$booth"
-expect_text out 'studio-1'
+"$PROGRAM" "$booth" --out first > report
+test "$(grep '^Left out' report | cut -d: -f1 | tr '\n' ,)" = 'Left out old-phone,Left out webcam,'
+expect_line 'bridesmaid .* 9.001390  flash east$'
+expect_line '^Shot aunt-rosa: 18 frames'
+test "$(ls first | wc -l)" -eq 6
+test "$(head -c 6 first/1-bride-orbit.gif)" = GIF89a
 
-expect_exit 2 "$PROGRAM" missing
-expect_text err 'no such file or folder'
+# A second run gives the same bytes.
+"$PROGRAM" "$booth" --out second | cmp - report
+diff -r first second
 
-expect_exit 0 "$PROGRAM" --help
-expect_text out usage
+# The tallest and the widest pictures that there can be.
+grep -e '^flash north' -e studio-1 -e 'jump bride ' "$booth" > single.booth
+"$PROGRAM" single.booth --out tall --width 20 --height 65535 > report
+"$PROGRAM" single.booth --out wide --width 65535 --height 20 > report
+
+# The most tests, of the slowest devices.
+cat > slow.booth <<END
+flash f delay=3600s jitter=1800s duration=3600s recharge=3600s
+flash g delay=3600s jitter=0s duration=1us recharge=3600s
+camera a angle=0 flash=f delay=3600s jitter=3600s readout=3600s exposure=3600s
+camera b angle=0 flash=g delay=3600s jitter=0s readout=3599s exposure=3600s
+jump last at=31536000s
+END
+"$PROGRAM" slow.booth --tests 1000000 > report
+expect_line '^Shot last: 1 frame,'
+
+# 20,000 cameras on 500 flashes. Every tenth one reads out too slowly to fit.
+awk 'BEGIN {
+  for (i = 0; i < 500; i++) print "flash f" i, "delay=" i "us jitter=20us duration=1ms recharge=3s"
+  for (i = 0; i < 20000; i++) {
+    print "camera c" i, "angle=" (i * 7) % 360, "flash=f" i % 500, "delay=" 20000 + 9 * i "us",
+      "jitter=200us readout=" (i % 10 ? 8 : 20) "ms exposure=16ms"
+  }
+  print "jump everyone at=0s"
+}' > large.booth
+"$PROGRAM" large.booth --out large --width 8 --height 10 > report
+test "$(grep -c '^Left out c[0-9]*0:' report)" -eq 2000
+expect_line '^Shot everyone: 18,*000 frames'

@@ -1,0 +1,78 @@
+import tasks
+import ./gif_reader { decode }
+import ./hardware { Span, Sweep }
+
+const small = Format { width: 12, height: 15 }
+
+fn ring() -> List<Camera> {
+  List.filled_by(8, i => Camera("c", i * 45_000, 0, 0, 0, 0, 9_000))
+}
+
+fn frame_of(camera: Size) -> Frame {
+  sweep = Sweep { top_opens: -3_000, readout: 1_000, exposure: 9_000 }
+  Frame { camera, sweep, light: Span { start: -50, end: 50 } }
+}
+
+fn picture_from(camera: Size) -> List<u8> {
+  var view = View(frame_of(camera), camera * 45_000, 1, 0, small), depths = [0.0; 12]
+  var pixels = List.filled(12 * 15, u8(0))
+  for y in 0..15 {
+    view.draw_row(y, edit pixels[y * 12..(y + 1) * 12], edit depths)
+  }
+
+  pixels
+}
+
+const kept: List<Size> = [0, 2, 3, 6, 7]
+
+fn sample() -> Take {
+  Take { guest: 1, instant: 0, frames: kept.map(camera => frame_of(camera)) }
+}
+
+test "the orbit has each remaining camera's picture, in order" {
+  var file = List<u8>()
+  write_orbit(sample(), ring(), small, bytes => file.extend(bytes))
+  expect decode(file).pixels == kept.map(camera => picture_from(camera))
+  expect Set.of(decode(file).pixels).size == kept.size
+}
+
+test "the sheet has them from left to right and top to bottom, and then black" {
+  layout = sheet_layout(kept.size, small) else panic("five small frames fit")
+  var file = List<u8>()
+  write_sheet(sample(), ring(), small, layout, bytes => file.extend(bytes))
+  sheet = decode(file)
+  expect (sheet.width, sheet.height, sheet.pixels.size) == (36, 30, 1)
+  for cell in 0..6 {
+    found = List.filled_by(12 * 15, i => {
+      sheet.pixels[0][(cell / 3 * 15 + i / 12) * 36 + cell % 3 * 12 + i % 12]
+    })
+
+    expect found == if cell < 5 { picture_from(kept[cell]) } else { List.filled(180, colors.black) }
+  }
+}
+
+test "a sheet has room for every frame, and no empty line" (extra: u16) {
+  count = Int(extra) + 1
+  layout = sheet_layout(count, small) else panic("65,536 small frames fit")
+  columns = layout.width / 12
+  expect columns * (layout.height / 15 - 1) < count <= columns * (layout.height / 15)
+}
+
+expect sheet_layout(1, Format { width: 65_535, height: 65_535 }) is not none
+expect sheet_layout(2, Format { width: 32_768, height: 2 }) is none
+expect sheet_layout(3, Format { width: 2, height: 32_768 }) is none
+
+// One frame has 480 KB of pixels, and the sheet six times that.
+test "both pictures are made in less memory than one frame takes" {
+  set_time_limit(120s)
+  tall = Format { width: 60, height: 8_000 }
+  layout = sheet_layout(kept.size, tall) else panic("five tall frames fit")
+  size = tasks.isolated(limits: tasks.Limits { memory: 400_000 }, () => {
+    var written = 0
+    write_orbit(sample(), ring(), tall, bytes => written += bytes.size)
+    write_sheet(sample(), ring(), tall, layout, bytes => written += bytes.size)
+    written
+  })
+
+  expect size > 10_000
+}
