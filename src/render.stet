@@ -13,6 +13,9 @@ const room_radius = 5.7
 const nearest_visible = 1.0
 const tile_size = 0.6
 
+// With a prime number, evenly spaced cameras seldom see the same folds, so the curtain moves too.
+const curtain_folds = 43.0
+
 pub data Format { width: Side, height: Side }
 
 // A camera's place on the ring, and how it maps the room to pixels. `focal` is in pixels.
@@ -111,8 +114,8 @@ fn Lens.backdrop(self, x: F64, y: F64, gain: F64) -> u8 {
     }
   }
 
-  // The curtain is nearly flat across one picture, and has a whole number of folds.
-  phase = 40.0 * (@angle - across * (ring_radius + room_radius) / room_radius) / math.tau
+  // The curtain is nearly flat across one picture.
+  phase = curtain_folds * (@angle - across * (ring_radius + room_radius) / room_radius) / math.tau
   fold = (2.0 * (phase - phase.floor()) - 1.0).abs()
   pixel(:curtain, gain * (0.5 + 0.25 * fold - 0.5 * across * across + 0.45 * down))
 }

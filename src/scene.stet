@@ -55,17 +55,17 @@ fn add_head(edit shapes: List<Shape>, look: Look, joy: F64) {
   shapes.push(sphere(ball(0, 1.59, 0.01, 0.135), look.skin))
   shapes.push(sphere(ball(0, 1.62, -0.035, 0.145), look.hair))
 
-  band = ball(0, 1.72, -0.15, 0.065)
-  shapes.push(Shape {
-    from: band,
-    to: bone_end(band, 0.3, 0.3 * joy, 0.3 + 1.5 * joy, 0.025),
-    material: look.hair,
-  })
+  // The ponytail flies up from its band, and falls away at the tip.
+  band = ball(0, 1.7, -0.15, 0.035)
+  bend = bone_end(band, 0.15, 0.2 * joy, 0.6 + 1.4 * joy, 0.062)
+  tip = bone_end(bend, 0.24, 0.5 * joy, 0.1 + 0.8 * joy, 0.018)
+  shapes.push(Shape { from: band, to: bend, material: look.hair })
+  shapes.push(Shape { from: bend, to: tip, material: look.hair })
 
   for side in [-1.0, 1.0] {
     shapes.push(sphere(ball(0.05 * side, 1.61, 0.128, 0.018), :ink))
     shapes.push(Shape {
-      from: ball(0, 1.525, 0.122, 0.018),
+      from: ball(0, 1.525, 0.124, 0.02),
       to: ball(0.04 * side, 1.542, 0.125, 0.009),
       material: :rose,
     })
