@@ -16,6 +16,9 @@ pub data Mistake { line_number: Int, message: Text }
 // A jump's name goes into a file's name.
 const name_bytes = ascii_set_where(c => c is 'a'..='z' | 'A'..='Z' | '0'..='9' | '-' | '_')
 
+// Some editors begin a file with this.
+const byte_order_mark = "\u{feff}"
+
 // A line's settings, which are removed as they're read, so that any left over are unknown.
 type Settings { line_number: Int, unread: Map<Text, Text> }
 
@@ -92,7 +95,7 @@ pub fn parse(text: Str) -> Booth fails Mistake {
 
   var booth = Booth { flashes: [], cameras: [], jumps: [] }
   var flash_indexes = Map<Text, Size>(), camera_names = Set<Text>()
-  for index, line in text.lines() {
+  for index, line in text.trim_prefix(byte_order_mark).lines() {
     line_number = index + 1
     words = line.cut('#').0.words().list()
     if words.is_empty() { continue }

@@ -21,6 +21,8 @@ test "cameras go in order of angle and jumps in order of time, with ties as in t
   expect booth.jumps.map(jump => jump.name) == ["d", "z", "b", "c"]
 }
 
+expect parse("\u{feff}{flash_line}") == parse(flash_line)
+
 fn complaint(line: Str) -> Text {
   _ = parse("{flash_line}camera a angle=0 flash=key {timings}\n{line}") catch mistake {
     expect mistake.line_number == 3
