@@ -20,3 +20,17 @@ SPEC.md is a brief, so these were decided here. The owner may want them otherwis
 5. A camera is left out only if it can't fit, and then it's named.
 6. The frames that remain keep their order around the ring.
 7. Rendering holds no more than one row of pixels for each camera.
+
+## Other rules
+- Test flashes are exempt from rule 1. They're timed to light only part of a frame, in bulb mode,
+  and a light sensor times the flash itself. Every flash is tested, even one with no cameras.
+- A flash whose cameras are all left out isn't fired for a jump, and no jump waits for it.
+- Cameras at the same angle, and jumps due at the same time, keep the file's order.
+- Names are made of A-Z, a-z, 0-9, - and _. Two flashes or two cameras can't share one, but jumps can.
+- A device's times are at most an hour, a jump is due within a year, and there are at most a million
+  tests. These limits only keep the clock from overflowing.
+- A frame's sides are 2 to 65,535 pixels. A sheet that would be larger than that is refused, with
+  exit code 2, before any picture is saved.
+- A picture is named by its jump's number in the timetable and its name. It replaces a file of that
+  name, and other files in the folder are left alone.
+- An orbit takes about 2.5 s, or longer with over 125 frames, and shows each frame for the same time.
