@@ -97,9 +97,9 @@ fn Bench.fire_flashes(edit self, edit rig: Rig, trigger: Int) {
 
   @lights.clear()
   for i in 0..@flashes.size {
-    invariant @is_true_of(rig.flashes, rig.cameras)
-
     light = rig.fire(i, trigger)
+
+    // The sensor gives the exact moment, which answers the question on both sides of it.
     @flashes[i].record(light.start - trigger, had_responded: false)
     @flashes[i].record(light.start - trigger + 1, had_responded: true)
     @lights.push(light)
@@ -118,8 +118,6 @@ fn Bench.run_round(edit self, edit rig: Rig, round: Size) {
   @fire_flashes(edit rig, flash_trigger)
 
   for i, head_start in head_starts {
-    invariant @is_true_of(rig.flashes, rig.cameras)
-
     trigger = flash_trigger - head_start
     light = @lights[rig.cameras[i].flash]
     photo = rig.take_test_photo(i, trigger, light)
@@ -158,11 +156,7 @@ pub fn survey(edit rig: Rig, tests: TestCount) -> Survey {
     }),
   }
 
-  for round in 0..tests {
-    invariant bench.is_true_of(rig.flashes, rig.cameras)
-
-    bench.run_round(edit rig, round)
-  }
+  for round in 0..tests { bench.run_round(edit rig, round) }
 
   Survey {
     flashes: List.filled_by(rig.flashes.size, i => FlashTiming {

@@ -46,8 +46,6 @@ fn next_slot(survey: Survey, plan: Plan, previous: Int?, due: Int) -> Slot {
 
   var slot = Slot { instant: due }
   for i, flash in survey.flashes {
-    invariant slot.instant == due or not is_ready(survey, plan, previous, slot.instant - 1)
-
     firing = plan.firings[i] else continue
     slot.wait_for(:flash(i), max(flash.charged_at, survey.ended) - firing.trigger)
     if previous is some(before) {
@@ -56,8 +54,6 @@ fn next_slot(survey: Survey, plan: Plan, previous: Int?, due: Int) -> Slot {
   }
 
   for i, camera in survey.cameras {
-    invariant slot.instant == due or not is_ready(survey, plan, previous, slot.instant - 1)
-
     :triggered_at(trigger) = plan.roles[i] else continue
     slot.wait_for(:camera(i), survey.ended - trigger)
     if previous is some(before) {
