@@ -107,10 +107,28 @@ pub type Rig {
   rng: random.Rng,
 }
   claim every camera in @cameras { camera.flash < @flashes.size }
+  claim @charged_at.size == @flashes.size and @idle_at.size == @cameras.size
+
+// When each flash will have recharged.
+pub spec fn Rig.true_charged_at(self) -> [Int] { @charged_at }
+
+// When each camera will be free.
+pub spec fn Rig.true_idle_at(self) -> [Int] { @idle_at }
+
+pub spec fn Rig.is_unused(self) -> Bool {
+  every time in @charged_at { time == 0 } and every time in @idle_at { time == 0 }
+}
+
+// Whether the last light is out and the last camera is free by this time.
+pub spec fn Rig.is_quiet_by(self, time: Int) -> Bool {
+  every i, flash in @flashes { @charged_at[i] - flash.recharge <= time }
+    and every idle_at in @idle_at { idle_at <= time }
+}
 
 // Every device is ready at time 0. The seed decides the jitter.
 pub fn Rig.new(take flashes: List<Flash>, take cameras: List<Camera>, seed: Int) -> Rig {
   require cameras.all(camera => camera.flash < flashes.size)
+  claim result.is_unused()
 
   charged_at = List.filled(flashes.size, 0)
   idle_at = List.filled(cameras.size, 0)
@@ -119,6 +137,9 @@ pub fn Rig.new(take flashes: List<Flash>, take cameras: List<Camera>, seed: Int)
 
 // Triggers a flash, and returns when it was alight, as the booth's light sensor reports it.
 pub fn Rig.fire(edit self, index: Size, trigger: Int) -> Span {
+  claim @flashes[index].can_give(result, trigger)
+  claim @charged_at == (old @charged_at).with_item_at(index, result.end + @flashes[index].recharge)
+
   if trigger < @charged_at[index] { panic("a flash was triggered before it had recharged") }
 
   flash = @flashes[index]

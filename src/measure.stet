@@ -80,6 +80,21 @@ spec fn Bench.is_true_of(self, flashes: [Flash], cameras: [Camera]) -> Bool {
     }
 }
 
+// Whether the bench's clocks are right: no device is ready later than they say, and the last thing
+// to happen did so at `now`.
+spec fn Bench.keeps_time_with(self, rig: Rig) -> Bool {
+  every charged_at in rig.true_charged_at() { charged_at <= @charged_at }
+    and rig.is_quiet_by(@now)
+    and (@now == 0 or not rig.is_quiet_by(@now - 1))
+}
+
+// Whether `lights` has each flash's latest light.
+spec fn Bench.has_last_lights(self, rig: Rig) -> Bool {
+  @lights.size == rig.flashes.size and every i, flash in rig.flashes {
+    rig.true_charged_at()[i] == @lights[i].end + flash.recharge
+  }
+}
+
 // How long before the flashes to trigger each camera. Rounds aim at the top and bottom rows in
 // turn.
 fn Bench.head_starts(self, rig: Rig, round: Size) -> List<Int> {
@@ -92,8 +107,9 @@ fn Bench.head_starts(self, rig: Rig, round: Size) -> List<Int> {
 }
 
 fn Bench.fire_flashes(edit self, edit rig: Rig, trigger: Int) {
-  proved require @is_true_of(rig.flashes, rig.cameras)
-  claim @is_true_of(rig.flashes, rig.cameras)
+  proved require @is_true_of(rig.flashes, rig.cameras) and @keeps_time_with(rig)
+  proved require trigger >= @charged_at
+  claim @is_true_of(rig.flashes, rig.cameras) and @keeps_time_with(rig) and @has_last_lights(rig)
 
   @lights.clear()
   for i in 0..@flashes.size {
@@ -109,8 +125,8 @@ fn Bench.fire_flashes(edit self, edit rig: Rig, trigger: Int) {
 }
 
 fn Bench.run_round(edit self, edit rig: Rig, round: Size) {
-  proved require @is_true_of(rig.flashes, rig.cameras)
-  claim @is_true_of(rig.flashes, rig.cameras)
+  proved require @is_true_of(rig.flashes, rig.cameras) and @keeps_time_with(rig)
+  claim @is_true_of(rig.flashes, rig.cameras) and @keeps_time_with(rig) and @has_last_lights(rig)
 
   head_starts = @head_starts(rig, round)
   var flash_trigger = @charged_at
@@ -144,9 +160,19 @@ pub spec fn Survey.is_true_of(self, flashes: [Flash], cameras: [Camera]) -> Bool
     }
 }
 
-// Tests a rig that hasn't been used yet.
+// Whether `charged_at` and `ended` are the rig's own times, to the microsecond. Unlike the delays,
+// they're only right until the first jump.
+pub spec fn Survey.is_up_to_date_with(self, rig: Rig) -> Bool {
+  @flashes.size == rig.flashes.size
+    and every i, flash in @flashes { flash.charged_at == rig.true_charged_at()[i] }
+    and rig.is_quiet_by(@ended)
+    and (@ended == 0 or not rig.is_quiet_by(@ended - 1))
+}
+
 pub fn survey(edit rig: Rig, tests: TestCount) -> Survey {
+  proved require rig.is_unused()
   claim result.is_true_of(rig.flashes, rig.cameras)
+  claim result.is_up_to_date_with(rig)
 
   var bench = Bench {
     flashes: rig.flashes.map(flash => Gauge { jitter: flash.jitter }),
