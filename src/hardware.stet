@@ -1,7 +1,8 @@
 // The simulated cameras and flashes. Every time is in microseconds.
 //
 // A device's delay and a camera's readout time are private to this module, so the rest of the
-// program can only learn them by measuring. A device that's triggered too soon panics.
+// program can only learn them by measuring. Whoever triggers a device has to prove that it's ready.
+// Tests aren't held to that, so a device that's triggered too soon also panics.
 import random
 
 // An hour is far beyond any real device, and keeps every sum of times well inside an Int.
@@ -137,6 +138,7 @@ pub fn Rig.new(take flashes: List<Flash>, take cameras: List<Camera>, seed: Int)
 
 // Triggers a flash, and returns when it was alight, as the booth's light sensor reports it.
 pub fn Rig.fire(edit self, index: Size, trigger: Int) -> Span {
+  proved require index < @flashes.size and trigger >= @true_charged_at()[index]
   claim @flashes[index].can_give(result, trigger)
   claim @charged_at == (old @charged_at).with_item_at(index, result.end + @flashes[index].recharge)
 
@@ -151,6 +153,8 @@ pub fn Rig.fire(edit self, index: Size, trigger: Int) -> Span {
 
 // Triggers a camera for a picture. It's busy until its bottom row has closed.
 pub fn Rig.expose(edit self, index: Size, trigger: Int) -> Sweep {
+  proved require index < @cameras.size and trigger >= @true_idle_at()[index]
+
   if trigger < @idle_at[index] { panic("a camera was triggered while it was busy") }
 
   camera = @cameras[index]
@@ -162,6 +166,8 @@ pub fn Rig.expose(edit self, index: Size, trigger: Int) -> Sweep {
 // Triggers a camera in bulb mode, and lets go when the light is out. A row can't close too soon in
 // that mode, so it's lit exactly if it opened before then.
 pub fn Rig.take_test_photo(edit self, index: Size, trigger: Int, light: Span) -> TestPhoto {
+  proved require index < @cameras.size and trigger >= @true_idle_at()[index]
+
   sweep = @expose(index, trigger)
   @idle_at[index] = max(trigger, light.end)
   TestPhoto {

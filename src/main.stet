@@ -72,6 +72,8 @@ fn run(options: Options) {
 
   format = Format { width: options.width, height: options.height }
   for guest, jump in setup.jumps {
+    invariant if guest < slots.size { shoot.is_rig_ready(rig, triggers, slots[guest].instant) }
+
     instant = slots[guest].instant
     frames = shoot.jump(edit rig, proof_only(survey), triggers, instant)
     if options.out is some(folder) {

@@ -134,6 +134,11 @@ fn Bench.run_round(edit self, edit rig: Rig, round: Size) {
   @fire_flashes(edit rig, flash_trigger)
 
   for i, head_start in head_starts {
+    // The cameras that are still to come are free in time for their triggers.
+    invariant every j in i..head_starts.size {
+      rig.true_idle_at()[j] <= flash_trigger - head_starts[j]
+    }
+
     trigger = flash_trigger - head_start
     light = @lights[rig.cameras[i].flash]
     photo = rig.take_test_photo(i, trigger, light)

@@ -2,6 +2,7 @@
 import ./hardware { Rig, Side, Span, Sweep }
 import ./measure { Survey }
 import ./plan { Plan }
+import ./schedule
 
 // What really happened to one camera: when its rows were open, and when its flash was alight.
 pub data Frame { camera: Size, sweep: Sweep, light: Span }
@@ -16,12 +17,29 @@ pub spec fn Frame.has_no_dark_band(self) -> Bool {
   }
 }
 
+spec fn are_flashes_charged(rig: Rig, plan: Plan, instant: Int) -> Bool {
+  plan.firings.size == rig.flashes.size and every i, planned in plan.firings {
+    if planned is some(firing) { instant + firing.trigger >= rig.true_charged_at()[i] }
+  }
+}
+
+// Whether each device will really be ready for its trigger, whatever the measurements say.
+pub spec fn is_rig_ready(rig: Rig, plan: Plan, instant: Int) -> Bool {
+  are_flashes_charged(rig, plan, instant)
+    and plan.roles.size == rig.cameras.size
+    and every i, role in plan.roles {
+      if role is :triggered_at(trigger) { instant + trigger >= rig.true_idle_at()[i] }
+    }
+}
+
 fn fire_flashes(edit rig: Rig, plan: Plan, instant: Int) -> List<Span?> {
-  proved require plan.firings.size == rig.flashes.size
+  proved require are_flashes_charged(rig, plan, instant)
   claim result.size == plan.firings.size
   claim every i, planned in plan.firings {
     if planned is some(firing) {
-      result[i] is some(light) and rig.flashes[i].can_give(light, instant + firing.trigger)
+      result[i] is some(light)
+        and rig.flashes[i].can_give(light, instant + firing.trigger)
+        and rig.true_charged_at()[i] == light.end + rig.flashes[i].recharge
     }
   }
 
@@ -36,11 +54,17 @@ fn fire_flashes(edit rig: Rig, plan: Plan, instant: Int) -> List<Span?> {
 // Returns a frame from each camera that isn't left out, in order around the ring.
 pub fn jump(edit rig: Rig, survey: ProofOnly<Survey>, plan: Plan, instant: Int) -> List<Frame> {
   proved require survey.is_true_of(rig.flashes, rig.cameras) and plan.is_safe_for(survey)
+  proved require is_rig_ready(rig, plan, instant)
   claim every frame in result { frame.has_no_dark_band() }
   claim every frame in result { frame.light.start <= instant < frame.light.end }
   claim every i in 1..result.size { result[i - 1].camera < result[i].camera }
   claim every i, role in plan.roles {
     (role is :triggered_at(_)) == any frame in result { frame.camera == i }
+  }
+
+  // The schedule can be trusted with the next jump.
+  claim every next: Int {
+    if schedule.is_ready(survey, plan, instant, next) { is_rig_ready(rig, plan, next) }
   }
 
   lights = fire_flashes(edit rig, plan, instant)

@@ -1,6 +1,5 @@
 import ./hardware { Camera, DeviceTime, Flash }
 import ./measure
-import ./schedule
 
 // Measures, plans and shoots three jumps that are all due at once. The rig panics if a device is
 // triggered too soon. Returns the cameras that gave frames.
