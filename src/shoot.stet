@@ -32,6 +32,23 @@ pub spec fn is_rig_ready(rig: Rig, plan: Plan, instant: Int) -> Bool {
     }
 }
 
+spec fn starts_after(time: Int, plan: Plan, instant: Int) -> Bool {
+  every planned in plan.firings {
+    if planned is some(firing) { instant + firing.trigger >= time }
+  }
+    and every role in plan.roles {
+      if role is :triggered_at(trigger) { instant + trigger >= time }
+    }
+}
+
+// The first jump waits for the rig to be ready and for the tests to be over, and for nothing else.
+pub proof fn first_jump_waits_for_the_rig(rig: Rig, survey: Survey, plan: Plan, instant: Int) {
+  require survey.is_true_of(rig.flashes, rig.cameras), survey.is_up_to_date_with(rig)
+  require plan.is_safe_for(survey)
+  claim schedule.is_ready(survey, plan, none, instant)
+    == (is_rig_ready(rig, plan, instant) and starts_after(survey.ended, plan, instant))
+}
+
 fn fire_flashes(edit rig: Rig, plan: Plan, instant: Int) -> List<Span?> {
   proved require are_flashes_charged(rig, plan, instant)
   claim result.size == plan.firings.size
@@ -67,9 +84,27 @@ pub fn jump(edit rig: Rig, survey: ProofOnly<Survey>, plan: Plan, instant: Int) 
     if schedule.is_ready(survey, plan, instant, next) { is_rig_ready(rig, plan, next) }
   }
 
+  // Nor is it too careful: once the rig is really ready, the next jump waits no longer than the
+  // largest doubt about a delay.
+  claim every next: Int, doubt: Int {
+    if survey.is_exact_within(doubt)
+        and schedule.is_ready(survey, plan, none, next)
+        and is_rig_ready(rig, plan, next - doubt) {
+      schedule.is_ready(survey, plan, instant, next)
+    }
+  }
+
   lights = fire_flashes(edit rig, plan, instant)
   var frames = List<Frame>()
   for camera, role in plan.roles {
+    invariant every i in 0..camera {
+      if plan.roles[i] is :triggered_at(at) {
+        timing = survey.cameras[i]
+        bottom_opened = rig.true_idle_at()[i] - timing.exposure
+        timing.bottom.least <= bottom_opened - (instant + at) <= timing.bottom.most
+      }
+    }
+
     :triggered_at(trigger) = role else continue
     light = lights[rig.cameras[camera].flash] else panic("a camera in the plan has a flash")
     frames.push(Frame { camera, sweep: rig.expose(camera, instant + trigger), light })
