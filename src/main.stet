@@ -15,6 +15,10 @@ import ./report
 import ./schedule
 import ./shoot
 
+// The claims of these two cover every trigger.
+claim never uses Rig.fire except [measure.survey, shoot.jump]
+claim never uses Rig.expose except [measure.survey, shoot.jump]
+
 // Times a ring of simulated cameras and flashes, so that every camera catches the same instant.
 data Options {
   booth: cli.File,

@@ -63,7 +63,9 @@ fn role_of(camera: CameraTiming, flash: FlashTiming) -> Role {
       and catches_the_light(camera, trigger, flash, flash_trigger(flash))
   }
 
-  claim if result is :left_out(_) { cannot_fit(camera, flash) }
+  claim if result is :left_out(reason) {
+    cannot_fit(camera, flash) and reason.is_true_of(camera, flash)
+  }
 
   if flash.delay.spread() >= flash.duration { return :left_out(:unsteady_flash) }
 
@@ -85,7 +87,29 @@ pub spec fn cannot_fit(camera: CameraTiming, flash: FlashTiming) -> Bool {
   }
 }
 
+// Whether the reason is the right one, and its figures are the measured ones.
+pub spec fn Reason.is_true_of(self, camera: CameraTiming, flash: FlashTiming) -> Bool {
+  light_doubt = flash.delay.most - flash.delay.least
+  row_doubt = max(camera.top.most, camera.bottom.most) - min(camera.top.least, camera.bottom.least)
+  match self {
+    :unsteady_flash => light_doubt >= flash.duration
+    :short_window(has, needs) => light_doubt < flash.duration
+      and has == max(camera.exposure - row_doubt, 0)
+      and needs == flash.duration + light_doubt
+  }
+}
+
+// When the last row may open, and when the first may close.
+pub spec fn last_opening(camera: CameraTiming, trigger: Int) -> Int {
+  trigger + max(camera.top.most, camera.bottom.most)
+}
+
+pub spec fn first_closing(camera: CameraTiming, trigger: Int) -> Int {
+  trigger + min(camera.top.least, camera.bottom.least) + camera.exposure
+}
+
 // Each camera that's triggered has a flash that lights the instant, and catches all of its light.
+// Each flash that fires has such a camera, and its firing's `light` and `open` can be relied on.
 pub spec fn Plan.is_safe_for(self, survey: Survey) -> Bool {
   @roles.size == survey.cameras.size
     and @firings.size == survey.flashes.size
@@ -95,6 +119,17 @@ pub spec fn Plan.is_safe_for(self, survey: Survey) -> Bool {
           and @firings[camera.flash] is some(firing)
           and lights_the_instant(survey.flashes[camera.flash], firing.trigger)
           and catches_the_light(camera, trigger, survey.flashes[camera.flash], firing.trigger)
+          and last_opening(camera, trigger) <= firing.open.start
+          and firing.open.end <= first_closing(camera, trigger)
+      }
+    }
+    and every i, flash in survey.flashes {
+      if @firings[i] is some(firing) {
+        firing.light.start == firing.trigger + flash.delay.least
+          and firing.light.end == firing.trigger + flash.delay.most + flash.duration
+          and any j, camera in survey.cameras {
+            camera.flash == i and @roles[j] is :triggered_at(_)
+          }
       }
     }
 }
@@ -102,7 +137,26 @@ pub spec fn Plan.is_safe_for(self, survey: Survey) -> Bool {
 pub fn make(survey: Survey) -> Plan {
   claim result.is_safe_for(survey)
   claim every i, camera in survey.cameras {
-    if result.roles[i] is :left_out(_) { cannot_fit(camera, survey.flashes[camera.flash]) }
+    if result.roles[i] is :left_out(reason) {
+      flash = survey.flashes[camera.flash]
+      cannot_fit(camera, flash) and reason.is_true_of(camera, flash)
+    }
+  }
+
+  // `open` is all of the time that's sure: one of the flash's cameras sets each of its ends.
+  claim every flash, planned in result.firings {
+    if planned is some(firing) {
+      any i, camera in survey.cameras {
+        camera.flash == flash
+          and result.roles[i] is :triggered_at(trigger)
+          and firing.open.start == last_opening(camera, trigger)
+      }
+        and any i, camera in survey.cameras {
+          camera.flash == flash
+            and result.roles[i] is :triggered_at(trigger)
+            and firing.open.end == first_closing(camera, trigger)
+        }
+    }
   }
 
   roles = survey.cameras.map(camera => role_of(camera, survey.flashes[camera.flash]))

@@ -17,6 +17,19 @@ pub spec fn Frame.has_no_dark_band(self) -> Bool {
   }
 }
 
+// Whether the frame was lit by its camera's own flash, and was as the plan's `light` and `open`
+// said.
+pub spec fn Frame.keeps_promises(self, rig: Rig, plan: Plan, instant: Int) -> Bool {
+  rig.cameras.get(@camera) is some(camera)
+    and rig.flashes.get(camera.flash) is some(flash)
+    and plan.firings.get(camera.flash) is some(some(firing))
+    and flash.can_give(@light, instant + firing.trigger)
+    and instant + firing.light.start <= @light.start
+    and @light.end <= instant + firing.light.end
+    and @sweep.top_opens + @sweep.readout <= instant + firing.open.start
+    and instant + firing.open.end <= @sweep.top_opens + @sweep.exposure
+}
+
 spec fn are_flashes_charged(rig: Rig, plan: Plan, instant: Int) -> Bool {
   plan.firings.size == rig.flashes.size and every i, planned in plan.firings {
     if planned is some(firing) { instant + firing.trigger >= rig.true_charged_at()[i] }
@@ -74,9 +87,17 @@ pub fn jump(edit rig: Rig, survey: ProofOnly<Survey>, plan: Plan, instant: Int) 
   proved require is_rig_ready(rig, plan, instant)
   claim every frame in result { frame.has_no_dark_band() }
   claim every frame in result { frame.light.start <= instant < frame.light.end }
+  claim every frame in result { frame.keeps_promises(rig, plan, instant) }
   claim every i in 1..result.size { result[i - 1].camera < result[i].camera }
   claim every i, role in plan.roles {
     (role is :triggered_at(_)) == any frame in result { frame.camera == i }
+  }
+
+  // A flash is only fired for a camera that gives a frame.
+  claim before Rig.fire(_, flash, _) {
+    any i, camera in (old rig).cameras {
+      camera.flash == flash and plan.roles[i] is :triggered_at(_)
+    }
   }
 
   // The schedule can be trusted with the next jump.

@@ -1,6 +1,10 @@
 import ./hardware { Camera, DeviceTime, Flash }
 import ./measure
 
+fn around(instant: Int, span: Span) -> Span {
+  Span { start: instant + span.start, end: instant + span.end }
+}
+
 // Measures, plans and shoots three jumps that are all due at once. The rig panics if a device is
 // triggered too soon. Returns the cameras that gave frames.
 fn check_session(flashes: [Flash], cameras: [Camera], tests: Int, seed: Int) -> List<Size> {
@@ -14,6 +18,12 @@ fn check_session(flashes: [Flash], cameras: [Camera], tests: Int, seed: Int) -> 
     for frame in frames {
       expect frame.light.start <= slot.instant < frame.light.end
       for row in 0..7 { expect frame.sweep.row_span(row, 7).covers(frame.light) }
+
+      firing = triggers.firings[cameras[frame.camera].flash] else panic("its flash fired")
+      expect around(slot.instant, firing.light).covers(frame.light)
+      for row in 0..7 {
+        expect frame.sweep.row_span(row, 7).covers(around(slot.instant, firing.open))
+      }
     }
   }
 
