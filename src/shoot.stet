@@ -134,8 +134,22 @@ pub fn jump(edit rig: Rig, survey: ProofOnly<Survey>, plan: Plan, instant: Int) 
   frames
 }
 
+pub spec fn middle_of(frame: Frame) -> Int {
+  frame.light.start + (frame.light.end - frame.light.start) / 2
+}
+
 // How far apart the middles of the first and last flashes were.
 pub fn spread(frames: [Frame]) -> Int? {
+  claim (result is none) == frames.is_empty()
+  claim if result is some(most) {
+    every a in frames {
+      every b in frames { middle_of(a) - middle_of(b) <= most }
+    }
+      and any a in frames {
+        any b in frames { middle_of(a) - middle_of(b) == most }
+      }
+  }
+
   middles = frames.map(frame => frame.light.middle())
   (try middles.max()) - (try middles.min())
 }

@@ -60,3 +60,17 @@ test "too few tests leave a good camera out, and don't spoil its picture" {
   expect check_session(flashes, cameras, 4, 1).is_empty()
   expect check_session(flashes, cameras, 24, 1) == [0]
 }
+
+fn frame_lit(start: Int, end: Int) -> Frame {
+  Frame {
+    camera: 0,
+    sweep: Sweep { top_opens: 0, readout: 0, exposure: 1 },
+    light: Span { start, end },
+  }
+}
+
+test "the spread is between the middles of the earliest and latest lights, in any order" {
+  frames = [frame_lit(-400, 400), frame_lit(-20, 80), frame_lit(-512, 488), frame_lit(-5, 15)]
+  expect spread(frames) == 30 + 12
+  expect spread(frames[..1]) == 0 and spread([]) is none
+}
