@@ -55,12 +55,72 @@ test "the report on a steady booth" with scenarios {
   })
 }
 
+const wedding_file: [u8] = embed "../examples/wedding.booth"
+
+fn wedding() -> Str { wedding_file.utf8() else panic("the sample is text") }
+
+data Session { report: Text, cameras: List<Camera>, takes: List<Take> }
+
+// What the stages give when they're called in turn. Each has its own claims and tests.
+fn session(text: Str, tests: measure.TestCount, seed: Int) -> Session {
+  setup = booth.parse(text)
+  var rig = Rig(setup.flashes, setup.cameras, seed)
+  survey = measure.survey(edit rig, tests)
+  triggers = plan.make(survey)
+  slots = schedule.make(survey, triggers, setup.jumps.map(jump => jump.due))
+  var printed = report.measurements(rig, survey, tests)
+    + report.triggers(rig, triggers)
+    + report.timetable(rig, survey, setup.jumps, slots)
+  var takes = List<Take>()
+  for guest, slot in slots {
+    frames = shoot.jump(edit rig, proof_only(survey), triggers, slot.instant)
+    printed.add(report.shot(guest + 1, setup.jumps[guest], frames))
+    takes.push(Take { guest, instant: slot.instant, frames })
+  }
+
+  Session { report: printed, cameras: setup.cameras, takes }
+}
+
+test "any seed and number of tests reach the rig as they're given" (seed: Int, more_tests: u8)
+    with scenarios {
+  tests = 40 + Int(more_tests)
+  with_booth(wedding(), () => {
+    expect run_command("booth --seed {seed} --tests {tests}")
+      == CommandResult { stdout: session(wedding(), tests, seed).report }
+  })
+}
+
+test "each seed gives its own run, and the first is the default" with scenarios {
+  with_booth(wedding(), () => {
+    seeds = [1, 0, 2, 3, -1, -2, 257, 1 + (1 << 32), Int.max_value(), Int.min_value()]
+    reports = seeds.map(seed => run_command("booth --seed {seed}").stdout)
+    expect Set.of(reports).size == seeds.size
+    expect run_command("booth").stdout == reports[0]
+  })
+}
+
+test "a booth with no jumps is only measured and planned" with scenarios {
+  with_booth(steady_booth.cut_text("jump").0, () => {
+    expect run_command("booth") == CommandResult { stdout: steady_report.cut_text("\nJumps").0 }
+  })
+}
+
 test "bad input exits with 2, and says where the mistake is" with scenarios {
   with_booth("\njump ann", () => {
     expect run_command("booth")
       == CommandResult { exit_code: 2, stderr: "frozen-moment: booth:2: at is missing\n" }
     expect run_command("x")
       == CommandResult { exit_code: 2, stderr: "frozen-moment: \"x\": no such file or folder\n" }
+  })
+}
+
+test "a bad option exits with 2, before anything is measured" with scenarios {
+  with_booth(steady_booth, () => {
+    for option in ["--tests 0", "--tests 1000001", "--width 1", "--height 65536", "--seed x"] {
+      result = run_command("booth {option}")
+      expect result.exit_code == 2 and result.stdout == ""
+      expect result.stderr.contains(option.cut(' ').0)
+    }
   })
 }
 
@@ -93,6 +153,34 @@ test "--out saves both pictures of each jump, and a left-out camera changes no o
     expect run_command("mended --out c --width 8 --height 10").exit_code == 0
     three = saved("c/2-bo-orbit.gif").pixels
     expect Set.of(three).size == 3 and two == [three[0], three[2]]
+  })
+}
+
+test "each jump's files have that jump's own frames" with scenarios {
+  format = Format { width: 8, height: 10 }
+  expected = session(wedding(), tests: 64, seed: 5)
+  with_booth(wedding(), () => {
+    expect run_command("booth --out a --width 8 --height 10 --seed 5").exit_code == 0
+    for guest, stem in ["1-bride", "2-bridesmaid", "3-aunt-rosa"] {
+      shot = expected.takes[guest]
+      layout = album.sheet_layout(shot.frames.size, format) else panic("small frames fit")
+      var orbit = List<u8>(), sheet = List<u8>()
+      album.write_orbit(shot, expected.cameras, format, bytes => orbit.extend(bytes))
+      album.write_sheet(shot, expected.cameras, format, layout, bytes => sheet.extend(bytes))
+      expect read_file_bytes("a/{stem}-orbit.gif") == orbit
+      expect read_file_bytes("a/{stem}-sheet.gif") == sheet
+    }
+  })
+}
+
+test "a picture replaces its own file and no other, and is 160 by 200 unless told" with scenarios {
+  files = [("a/1-ann-orbit.gif", "old"), ("a/3-cy-orbit.gif", "kept")]
+  with_booth(steady_booth.cut_text("jump bo").0, () => {
+    for (path, text) in files { scenarios.write_file(path, text) }
+    expect run_command("booth -o a").exit_code == 0
+    orbit = saved("a/1-ann-orbit.gif")
+    expect (orbit.width, orbit.height) == (160, 200)
+    expect scenarios.read_file("a/3-cy-orbit.gif") == "kept"
   })
 }
 

@@ -18,6 +18,14 @@ test "$(head -c 6 first/1-bride-orbit.gif)" = GIF89a
 "$PROGRAM" "$booth" --out second | cmp - report
 diff -r first second
 
+# A report that can't be written is an error, where there's a device to show it.
+if [ -w /dev/full ]; then
+  status=0
+  "$PROGRAM" "$booth" > /dev/full 2> report || status=$?
+  test "$status" -eq 3
+  expect_line '^frozen-moment: output was lost'
+fi
+
 # The tallest and the widest pictures that there can be.
 grep -e '^flash north' -e studio-1 -e 'jump bride ' "$booth" > single.booth
 "$PROGRAM" single.booth --out tall --width 20 --height 65535 > report
