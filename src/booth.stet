@@ -19,10 +19,35 @@ const name_bytes = ascii_set_where(c => c is 'a'..='z' | 'A'..='Z' | '0'..='9' |
 // Some editors begin a file with this.
 const byte_order_mark = "\u{feff}"
 
+// The words of a line, up to any comment.
+pub spec fn words_of(line: [u8]) -> [[u8]] { line.cut('#').0.word_list() }
+
+pub spec fn is_camera_line(line: [u8]) -> Bool {
+  words_of(line).size > 0 and words_of(line)[0] == "camera"
+}
+
+// Whether one of the words is KEY=VALUE.
+pub spec fn has_setting(words: [[u8]], key: [u8], value: [u8]) -> Bool {
+  any word in words { word.cut('=').0 == key and word.cut('=').1 == some(value) }
+}
+
+// Whether the camera has the name and the flash that this line gives it.
+pub spec fn is_camera_of(line: [u8], camera: Camera, flashes: [Flash]) -> Bool {
+  words = words_of(line)
+  words.size >= 2
+    and words[1] == camera.name
+    and camera.flash < flashes.size
+    and has_setting(words[2..], "flash", flashes[camera.flash].name)
+}
+
 // A line's settings, which are removed as they're read, so that any left over are unknown.
 type Settings { line_number: Int, unread: Map<Text, Text> }
 
 fn Settings.parse(line_number: Int, words: [Str]) -> Settings {
+  claim if succeeds {
+    every key, value in result.unread { has_setting(words, key, value) }
+  }
+
   var settings = Settings { line_number, unread: Map() }
   for word in words {
     (key, some(value)) =
@@ -65,6 +90,12 @@ fn read_flash(name: Str, edit settings: Settings) -> Flash {
 }
 
 fn read_camera(name: Str, edit settings: Settings, flash_indexes: Map<Text, Size>) -> Camera {
+  claim if succeeds {
+    result.name == name
+      and (old settings).unread.get("flash") is some(flash_name)
+      and flash_indexes.get(flash_name) == result.flash
+  }
+
   angle_text = settings.text("angle")
   angle = units.parse_degrees(angle_text)
     else fail settings.mistake("angle has to be from 0 to 359.999 degrees")
@@ -88,14 +119,25 @@ fn read_jump(name: Str, edit settings: Settings) -> Jump {
   Jump { name, due }
 }
 
-pub fn parse(text: Str) -> Booth fails Mistake {
+// Returns everything in the file's order.
+fn read_lines(lines: [Str]) -> Booth fails Mistake {
   claim if succeeds {
-    every i in 1..result.cameras.size { result.cameras[i - 1].angle <= result.cameras[i].angle }
+    listed = lines.filter(line => is_camera_line(line))
+    result.cameras.size == listed.size
+      and every i, line in listed { is_camera_of(line, result.cameras[i], result.flashes) }
   }
 
   var booth = Booth { flashes: [], cameras: [], jumps: [] }
   var flash_indexes = Map<Text, Size>(), camera_names = Set<Text>()
-  for index, line in text.trim_prefix(byte_order_mark).lines() {
+  for index, line in lines {
+    spec listed = lines[..index].filter(done => is_camera_line(done))
+
+    invariant booth.cameras.size == listed.size
+    invariant every i, done in listed { is_camera_of(done, booth.cameras[i], booth.flashes) }
+    invariant every flash_name, i in flash_indexes {
+      i < booth.flashes.size and booth.flashes[i].name == flash_name
+    }
+
     line_number = index + 1
     words = line.cut('#').0.words().list()
     if words.is_empty() { continue }
@@ -122,6 +164,37 @@ pub fn parse(text: Str) -> Booth fails Mistake {
     for key, _ in settings.unread { fail settings.mistake("a {words[0]} has no setting {key}") }
   }
 
+  booth
+}
+
+pub fn parse(text: Str) -> Booth fails Mistake {
+  claim if succeeds {
+    every i in 1..result.cameras.size { result.cameras[i - 1].angle <= result.cameras[i].angle }
+  }
+
+  claim if succeeds {
+    every i in 1..result.jumps.size { result.jumps[i - 1].due <= result.jumps[i].due }
+  }
+
+  // Sorting loses nothing, and leaves ties in the file's order.
+  claim if succeeds and read_lines(text.trim_prefix(byte_order_mark).lines()) returns unsorted {
+    keeps_ties(result.cameras, unsorted.cameras, (a, b) => a.angle < b.angle)
+      and keeps_ties(result.jumps, unsorted.jumps, (a, b) => a.due < b.due)
+  }
+
+  // No camera is lost or made up, and each has the flash that its line names.
+  claim if succeeds {
+    listed = text.trim_prefix(byte_order_mark).lines().filter(line => is_camera_line(line))
+    result.cameras.size == listed.size
+      and every line in listed {
+        any camera in result.cameras { is_camera_of(line, camera, result.flashes) }
+      }
+      and every camera in result.cameras {
+        any line in listed { is_camera_of(line, camera, result.flashes) }
+      }
+  }
+
+  var booth = read_lines(text.trim_prefix(byte_order_mark).lines())
   booth.cameras.sort_by(camera => camera.angle)
   booth.jumps.sort_by(jump => jump.due)
   booth

@@ -21,6 +21,48 @@ test "cameras go in order of angle and jumps in order of time, with ties as in t
   expect booth.jumps.map(jump => jump.name) == ["d", "z", "b", "c"]
 }
 
+fn flash_text(name: Str, n: [DeviceTime; 4]) -> Text {
+  "flash {name} recharge={n[3]}us delay={n[0]}us duration={max(n[2], 1)}us jitter={n[1]}us\n"
+}
+
+// With so few, cameras often share an angle, and jumps a time.
+type Quarter = Int where 0 <= it <= 3
+
+type Line = flash([DeviceTime; 4]) | camera(Quarter, u8, [DeviceTime; 4]) | jump(Quarter) | comment
+
+test "a file of any lines reads back as it was written" (
+  first: [DeviceTime; 4],
+  lines: List<Line>,
+) {
+  var text = "", flashes = List<Flash>()
+  var cameras_at = List.filled(4, List<Camera>()), jumps_at = List.filled(4, List<Jump>())
+  for number, line in [Line.flash(first)] + lines {
+    match line {
+      :flash(n) => {
+        name = "f{flashes.size}"
+        text.add(flash_text(name, n))
+        flashes.push(Flash(name, n[0], n[1], max(n[2], 1), n[3]))
+      }
+      :camera(quarter, choice, n) => {
+        flash = Int(choice) % flashes.size
+        text.add("camera c{number} exposure={max(n[3], 1)}us readout={n[2]}us flash=f{flash} ")
+        text.add("jitter={n[1]}us angle={90 * quarter} delay={n[0]}us\n")
+        cameras_at[quarter].push(
+          Camera("c{number}", 90_000 * quarter, flash, n[0], n[1], n[2], max(n[3], 1))
+        )
+      }
+      :jump(quarter) => {
+        name = "j{number % 3}"  // Jumps can share a name.
+        text.add("\tjump {name} at={quarter}s\r\n")
+        jumps_at[quarter].push(Jump { name, due: 1_000_000 * quarter })
+      }
+      :comment => text.add("# camera c{number} angle=0 flash=f0 {timings}\n\n")
+    }
+  }
+
+  expect parse(text) == Booth { flashes, cameras: cameras_at.join([]), jumps: jumps_at.join([]) }
+}
+
 expect parse("\u{feff}{flash_line}") == parse(flash_line)
 
 fn complaint(line: Str) -> Text {
