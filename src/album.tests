@@ -1,3 +1,4 @@
+import runtime
 import tasks
 import ./gif_reader { decode }
 import ./hardware { Span, Sweep }
@@ -75,4 +76,52 @@ test "both pictures are made in less memory than one frame takes" {
   })
 
   expect size > 10_000
+}
+
+fn memory_left() -> Int {
+  runtime.read(:memory_left) else panic("the task has a limit")
+}
+
+type Picture = orbit | sheet
+
+// The most memory that's held whenever a piece of the file is passed on.
+fn memory_held(picture: Picture, frame_count: Size, format: Format) -> Int {
+  shot = Take { guest: 1, instant: 0, frames: List.filled_by(frame_count, i => frame_of(i % 8)) }
+  cameras = ring()
+  tasks.isolated(limits: tasks.Limits { memory: 100_000_000 }, () => {
+    at_first = memory_left()
+    var least = at_first
+    match picture {
+      :orbit => write_orbit(shot, cameras, format, _ => least = min(least, memory_left()))
+      :sheet => {
+        layout = sheet_layout(frame_count, format) else panic("the test's frames fit")
+        write_sheet(shot, cameras, format, layout, _ => least = min(least, memory_left()))
+      }
+    }
+
+    at_first - least
+  })
+}
+
+// These hold no pixels, and are the same at any size. They were measured as 27 KB and 90 KB.
+const outlines_bytes = 32_000
+const other_bytes = 110_000
+
+// Wide frames show a single row too many, as that's more than the allowances leave spare. Tall
+// frames show memory that grows with the rows drawn, and many frames what's kept of each.
+test "a picture holds one row of pixels for each camera that's being drawn, and one of depths" {
+  set_time_limit(120s)
+  (picture, frame_count, side_by_side, width, height) = each(
+    (Picture.orbit, 2, 1, 65_535, 6),
+    (:orbit, 1, 1, 60, 4_000),
+    (:orbit, 100, 1, 600, 3),
+    (:sheet, 1, 1, 65_535, 6),
+    (:sheet, 4, 2, 32_767, 4),
+    (:sheet, 2, 2, 30, 4_000),
+    (:sheet, 100, 10, 600, 3),
+  )
+
+  rows = side_by_side * width + 8 * width
+  held = memory_held(picture, frame_count, Format { width, height })
+  expect rows <= held <= rows + side_by_side * outlines_bytes + other_bytes
 }
