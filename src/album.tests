@@ -9,9 +9,11 @@ fn ring() -> List<Camera> {
   List.filled_by(8, i => Camera("c", i * 45_000, 0, 0, 0, 0, 9_000))
 }
 
-fn frame_of(camera: Size) -> Frame {
-  sweep = Sweep { top_opens: -3_000, readout: 1_000, exposure: 9_000 }
-  Frame { camera, sweep, light: Span { start: -50, end: 50 } }
+// Each camera's light is later than the one before, by enough to show in its picture.
+fn frame_of(camera: Size, instant: Int = 0) -> Frame {
+  middle = instant + 20_000 * camera
+  sweep = Sweep { top_opens: middle - 3_000, readout: 1_000, exposure: 9_000 }
+  Frame { camera, sweep, light: Span { start: middle - 50, end: middle + 50 } }
 }
 
 fn picture_from(camera: Size) -> List<u8> {
@@ -26,8 +28,10 @@ fn picture_from(camera: Size) -> List<u8> {
 
 const kept: List<Size> = [0, 2, 3, 6, 7]
 
+// A picture depends on the time from the instant, and not on the rig's clock.
 fn sample() -> Take {
-  Take { guest: 1, instant: 0, frames: kept.map(camera => frame_of(camera)) }
+  instant = 260_000_123
+  Take { guest: 1, instant, frames: kept.map(camera => frame_of(camera, instant)) }
 }
 
 test "the orbit has each remaining camera's picture, in order" {
@@ -37,12 +41,23 @@ test "the orbit has each remaining camera's picture, in order" {
   expect Set.of(decode(file).pixels).size == kept.size
 }
 
+test "an orbit loops, in about 2.5 s unless it has over 125 frames, and holds them all alike" {
+  (frame_count, hold) = each((2, 125), (18, 13), (83, 3), (125, 2), (126, 2), (251, 2))
+  shot = Take { guest: 0, instant: 0, frames: List.filled(frame_count, frame_of(0)) }
+  var file = List<u8>()
+  write_orbit(shot, ring(), Format { width: 2, height: 2 }, bytes => file.extend(bytes))
+  orbit = decode(file)
+  expect orbit.holds == List.filled(frame_count, hold)
+  expect orbit.loops_forever and orbit.palette == colors.palette
+}
+
 test "the sheet has them from left to right and top to bottom, and then black" {
   layout = sheet_layout(kept.size, small) else panic("five small frames fit")
   var file = List<u8>()
   write_sheet(sample(), ring(), small, layout, bytes => file.extend(bytes))
   sheet = decode(file)
   expect (sheet.width, sheet.height, sheet.pixels.size) == (36, 30, 1)
+  expect sheet.palette == colors.palette
   for cell in 0..6 {
     found = List.filled_by(12 * 15, i => {
       sheet.pixels[0][(cell / 3 * 15 + i / 12) * 36 + cell % 3 * 12 + i % 12]

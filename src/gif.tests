@@ -17,7 +17,14 @@ fn encode(width: Side, height: Side, pictures: [List<u8>]) -> List<u8> {
 fn check_round_trip(width: Side, height: Side, colors: Int, count: Int, seed: Int) {
   var rng = random.new(seed)
   pixels = List.filled_by(count, _ => List.filled_by(width * height, _ => u8(rng.below(colors))))
-  expect decode(encode(width, height, pixels)) == Pictures { width, height, pixels }
+  expect decode(encode(width, height, pixels)) == Pictures {
+    width,
+    height,
+    palette: List.filled(768, u8(0)),
+    pixels,
+    holds: List.filled(count, 7),
+    loops_forever: count > 1,
+  }
 }
 
 test "a flat picture, worked by hand" {

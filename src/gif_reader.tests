@@ -1,6 +1,14 @@
 // A slow and plain GIF reader, written from the format's description, for tests.
 
-pub data Pictures { width: Int, height: Int, pixels: List<List<u8>> }
+// `holds` has how long each picture is shown, in hundredths of a second.
+pub data Pictures {
+  width: Int,
+  height: Int,
+  palette: List<u8>,
+  pixels: List<List<u8>> = [],
+  holds: List<Int> = [],
+  loops_forever: Bool = false,
+}
 
 pub fn expand(packed: [u8]) -> List<u8> {
   var runs = List<List<u8>>(), previous = List<u8>(), pixels = List<u8>()
@@ -45,12 +53,23 @@ fn read_blocks(file: [u8], edit at: Int) -> List<u8> {
 
 pub fn decode(file: [u8]) -> Pictures {
   expect file.starts_with("GIF89a")
-  var found = Pictures { width: file.load_le16(6), height: file.load_le16(8), pixels: [] }
+  var found = Pictures {
+    width: file.load_le16(6),
+    height: file.load_le16(8),
+    palette: file[13..13 + 768],
+  }
+
+  expect (file[10] & 0x87) == 0x87  // There's a palette, of 256 colors.
   var at = 13 + 768
   while file[at] != 0x3b {
     if file[at] == 0x21 {
+      label = file[at + 1]
       at += 2
-      _ = read_blocks(file, edit at)
+      extension = read_blocks(file, edit at)
+      if label == 0xf9 { found.holds.push(extension.load_le16(1)) }
+      if label == 0xff and extension == concat(["NETSCAPE2.0", [1, 0, 0]]) {
+        found.loops_forever = true
+      }
     } else {
       expect file[at] == 0x2c and file[at + 5..at + 9] == file[6..10] and file[at + 10] == 8
       at += 11
