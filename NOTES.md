@@ -33,4 +33,5 @@ SPEC.md is a brief, so these were decided here. The owner may want them otherwis
   exit code 2, before any picture is saved.
 - A picture is named by its jump's number in the timetable and its name. It replaces a file of that
   name, and other files in the folder are left alone.
-- An orbit takes about 2.5 s, or longer with over 125 frames, and shows each frame for the same time.
+- An orbit takes about 2.5 s (from 2 to 3), or longer with over 125 frames, and shows each frame for
+  the same time.

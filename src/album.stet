@@ -17,11 +17,20 @@ fn Take.view(self, index: Int, cameras: [Camera], format: Format) -> View {
 const orbit_time = 250
 const least_hold = 2
 
+// How long to show each frame. A GIF can only do that to the nearest hundredth of a second.
+fn hold_time(frame_count: Size) -> u16 {
+  require frame_count > 0
+  claim result >= 2
+  claim if frame_count <= 125 { 200 <= result * frame_count <= 300 } else { result == 2 }
+
+  u16(max((orbit_time + frame_count / 2) / frame_count, least_hold))
+}
+
 pub fn write_orbit<E>(shot: Take, cameras: [Camera], format: Format, add: fn([u8]) fails E)
     fails E {
   require not shot.frames.is_empty()
 
-  hold = u16(max(orbit_time / shot.frames.size, least_hold))
+  hold = hold_time(shot.frames.size)
   layout = Layout { width: format.width, height: format.height, pictures: shot.frames.size, hold }
   var view = shot.view(0, cameras, format), depths = List.filled(format.width, 0.0)
   gif.write(layout, colors.palette, add, (picture, y, edit row) => {

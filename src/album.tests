@@ -42,7 +42,7 @@ test "the orbit has each remaining camera's picture, in order" {
 }
 
 test "an orbit loops, in about 2.5 s unless it has over 125 frames, and holds them all alike" {
-  (frame_count, hold) = each((2, 125), (18, 13), (83, 3), (125, 2), (126, 2), (251, 2))
+  (frame_count, hold) = each((2, 125), (18, 14), (84, 3), (125, 2), (126, 2), (251, 2))
   shot = Take { guest: 0, instant: 0, frames: List.filled(frame_count, frame_of(0)) }
   var file = List<u8>()
   write_orbit(shot, ring(), Format { width: 2, height: 2 }, bytes => file.extend(bytes))
