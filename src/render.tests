@@ -1,3 +1,4 @@
+import vectors { vec3 }
 import ./hardware { Sweep }
 
 const small = Format { width: 24, height: 31 }
@@ -39,6 +40,21 @@ test "a well-timed picture depends on the angle and the flash, and not on the sh
   expect picture(frame_of(each(-39_500, -30_500))) == front
   expect picture(frame_of(-35_000), angle: 90_000) != front
   expect picture(frame_of(165_000, Span { start: 199_500, end: 200_500 })) != front
+}
+
+// Where a camera sees a ball that's a meter from the middle of the room, toward these degrees.
+fn seen_from(angle: Angle, degrees: Int) -> Disc {
+  radians = F64(degrees).to_radians()
+  ball = Ball { center: vec3(radians.sin(), 1.0, radians.cos()), radius: 0.1 }
+  Lens(angle, small).project(ball) else panic("it's in front of every camera")
+}
+
+// The plain version below shares the lens, so it can't show a camera in the wrong place.
+test "a camera looks from its own place on the ring, with the next one to its right" {
+  degrees = each(0, 18, 90, 181, 270, 359)
+  facing = seen_from(1_000 * degrees, degrees)
+  expect (facing.x - 11.5).abs() < 1e-9 and (facing.depth - (ring_radius - 1.0)).abs() < 1e-9
+  expect seen_from(1_000 * degrees, degrees + 18).x > 12.5
 }
 
 // Poses the scene for this row, and tries every shape at every pixel.
