@@ -89,6 +89,13 @@ pub type Side = Int where 2 <= it <= 65_535
 // One run of a rolling shutter.
 pub data Sweep { top_opens: Int, readout: DeviceTime, exposure: DeviceTime }
 
+// Whether the camera might give this sweep for this trigger.
+pub spec fn Camera.can_give(self, sweep: Sweep, trigger: Int) -> Bool {
+  @delay <= sweep.top_opens - trigger <= @delay + @jitter
+    and sweep.readout == @readout
+    and sweep.exposure == @exposure
+}
+
 // When a row is open, in a frame of this height.
 pub fn Sweep.row_span(self, row: Int, height: Side) -> Span {
   require 0 <= row < height
@@ -154,6 +161,9 @@ pub fn Rig.fire(edit self, index: Size, trigger: Int) -> Span {
 // Triggers a camera for a picture. It's busy until its bottom row has closed.
 pub fn Rig.expose(edit self, index: Size, trigger: Int) -> Sweep {
   proved require index < @cameras.size and trigger >= @true_idle_at()[index]
+  claim @cameras[index].can_give(result, trigger)
+  claim @idle_at
+    == (old @idle_at).with_item_at(index, result.top_opens + result.readout + result.exposure)
 
   if trigger < @idle_at[index] { panic("a camera was triggered while it was busy") }
 

@@ -17,10 +17,12 @@ pub spec fn Frame.has_no_dark_band(self) -> Bool {
   }
 }
 
-// Whether the frame was lit by its camera's own flash, and was as the plan's `light` and `open`
-// said.
+// Whether the frame came from its camera and that camera's own flash, at their planned triggers,
+// and was as the firing's `light` and `open` said.
 pub spec fn Frame.keeps_promises(self, rig: Rig, plan: Plan, instant: Int) -> Bool {
   rig.cameras.get(@camera) is some(camera)
+    and plan.roles.get(@camera) is some(:triggered_at(trigger))
+    and camera.can_give(@sweep, instant + trigger)
     and rig.flashes.get(camera.flash) is some(flash)
     and plan.firings.get(camera.flash) is some(some(firing))
     and flash.can_give(@light, instant + firing.trigger)
