@@ -51,26 +51,42 @@ Times are in `us`, `ms` or `s`, to a whole microsecond. Only the simulation sees
 `readout`. The planner has to measure them.
 
 ## What's proved
-These hold for every booth and any jitter, in the simulation.
-- The measured bounds always contain each device's real delays. That they're also tight is only tested.
-- Every row of every frame is open for the whole of its flash.
-- Every frame's flash is alight at the jump's instant.
-- A camera is left out only if, by the measurements, no triggers could promise those two things.
-  Every other camera gives exactly one frame of each jump.
-- The cameras are sorted by angle, and a jump's frames keep the cameras' order.
-- Each jump gets the first moment, from when it's due, at which the measurements say that every
-  flash has recharged and every camera is free.
+These hold for every booth and any jitter, in the simulation. They're about runs that finish: that
+the program never panics isn't proved.
+- If a booth file is accepted, each of its cameras is in the booth once, with the flash that its line
+  names. The cameras are sorted by angle and the jumps by time, and sorting doesn't reorder ties.
+- The measured bounds always contain each device's real delays.
+- Every row of every frame is open for the whole of its own camera's flash, and that flash is alight
+  at the jump's instant. A jump fires no flash whose cameras are all left out.
+- Each light falls in the plan's "light falls in", and all of its cameras' rows are open throughout
+  "all rows open". Both are exactly what the measurements allow.
+- A camera is left out only if, by the measurements, no triggers could promise it all of a flash
+  that's alight at the instant, and the plan has the right reason. Every other camera gives exactly
+  one frame when a jump is shot, and the frames keep the cameras' order.
+- No flash is triggered before it has really recharged, and no camera while it's busy, in the test
+  flashes or the jumps.
+- Each jump gets the first moment, from when it's due, at which the measurements say that its flashes
+  have recharged and its cameras are free. For the first jump, that's exactly when the rig is ready
+  and the tests are over. A later one may wait longer than the rig turns out to need, but by no more
+  than the largest doubt about a delay. The device that a jump "waits for" is one that held it up.
+- A shot's "apart at most" is the widest gap between the middles of its flashes.
+- The time for which each frame is shown adds up to 2 to 3 s, for an orbit of up to 125 frames.
 
-## What's checked at run time, or only tested
-- The simulated rig checks every trigger, in the tests and the jumps alike, and panics if a flash is
-  still recharging or a camera is busy. That the test flashes wait long enough, and that the first
-  jump waits for the last of them, is only checked that way and tested.
-- Reading the booth file and the report, including the names of cameras left out, are tested.
-- The pictures are tested: the renderer against a plain version, and the GIFs and the order of their
-  frames with a separate reader.
+## What's only tested
+The proofs stop at the values that the stages work out. What's printed and drawn from them is tested.
+- Reading the booth file: that a valid one is accepted, that its numbers and jumps are read rightly,
+  and the messages for mistakes.
+- How tight the measured bounds are. Looser ones would leave more cameras out and make jumps wait
+  longer, and break no proof.
+- That the command hands the booth and its options to the stages, and shoots every jump.
+- The report's text, including the names of cameras left out, and of flashes and cameras waited for.
+- The pictures: the renderer against a plain version, each camera's place on the ring, and the GIFs,
+  their timing and the order of their frames with a separate reader.
 - Rendering holds one row of pixels for each camera that's being drawn, and one shared row of depths.
-  A test draws within a memory limit that's smaller than one frame. Measured by hand, a frame of a
-  billion pixels took 18 s for both files, in under 14 MB. The sample booth takes 0.06 s.
+  A test measures what's held whenever a piece of a picture is passed on, closely enough to show one
+  row too many in the widest frames. Between those moments, it's only tested to be within a limit
+  that's smaller than one frame. The whole command's memory was measured by hand: a frame of a billion
+  pixels took 18 s for both files, in under 14 MB. The sample booth takes 0.06 s.
 
 ## The code
 In the order that a run uses them, src/ has booth (the file), hardware (the simulation), measure,
