@@ -120,6 +120,12 @@ pub fn jump(edit rig: Rig, survey: ProofOnly<Survey>, plan: Plan, instant: Int) 
   lights = fire_flashes(edit rig, plan, instant)
   var frames = List<Frame>()
   for camera, role in plan.roles {
+    // The cameras that are still to come are free in time for their triggers.
+    invariant every i in camera..plan.roles.size {
+      if plan.roles[i] is :triggered_at(at) { instant + at >= rig.true_idle_at()[i] }
+    }
+
+    // Those that are done will be free when the measurements say.
     invariant every i in 0..camera {
       if plan.roles[i] is :triggered_at(at) {
         timing = survey.cameras[i]
@@ -128,9 +134,19 @@ pub fn jump(edit rig: Rig, survey: ProofOnly<Survey>, plan: Plan, instant: Int) 
       }
     }
 
+    invariant every frame in frames {
+      frame.has_no_dark_band() and frame.keeps_promises(rig, plan, instant)
+    }
+
     :triggered_at(trigger) = role else continue
     light = lights[rig.cameras[camera].flash] else panic("a camera in the plan has a flash")
-    frames.push(Frame { camera, sweep: rig.expose(camera, instant + trigger), light })
+    sweep = rig.expose(camera, instant + trigger)
+    frames.push(Frame { camera, sweep, light })
+
+    // The bottom row opens last, and the top row closes first.
+    prove sweep.top_opens + sweep.readout <= light.start
+      and light.end <= sweep.top_opens + sweep.exposure
+    prove frames[frames.size - 1].has_no_dark_band()
   }
 
   frames
