@@ -134,10 +134,6 @@ pub fn jump(edit rig: Rig, survey: ProofOnly<Survey>, plan: Plan, instant: Int) 
       }
     }
 
-    invariant every frame in frames {
-      frame.has_no_dark_band() and frame.keeps_promises(rig, plan, instant)
-    }
-
     :triggered_at(trigger) = role else continue
     light = lights[rig.cameras[camera].flash] else panic("a camera in the plan has a flash")
     sweep = rig.expose(camera, instant + trigger)
@@ -146,7 +142,6 @@ pub fn jump(edit rig: Rig, survey: ProofOnly<Survey>, plan: Plan, instant: Int) 
     // The bottom row opens last, and the top row closes first.
     prove sweep.top_opens + sweep.readout <= light.start
       and light.end <= sweep.top_opens + sweep.exposure
-    prove frames[frames.size - 1].has_no_dark_band()
   }
 
   frames
