@@ -53,8 +53,9 @@ Times are in `us`, `ms` or `s`, to a whole microsecond. Only the simulation sees
 ## What's proved
 These hold for every booth and any jitter, in the simulation. They're about runs that finish: that
 the program never panics isn't proved.
-- If a booth file is accepted, each of its cameras is in the booth once, with the flash that its line
-  names. The cameras are sorted by angle and the jumps by time, and sorting doesn't reorder ties.
+- If a booth file is accepted, each of its cameras is in the booth once, with the flash that its
+  line names. The cameras are sorted by angle and the jumps by time, and sorting doesn't reorder
+  ties.
 - The measured bounds always contain each device's real delays.
 - Every row of every frame is open for the whole of its own camera's flash, and that flash is alight
   at the jump's instant. A jump fires no flash whose cameras are all left out.
@@ -65,15 +66,17 @@ the program never panics isn't proved.
   one frame when a jump is shot, and the frames keep the cameras' order.
 - No flash is triggered before it has really recharged, and no camera while it's busy, in the test
   flashes or the jumps.
-- Each jump gets the first moment, from when it's due, at which the measurements say that its flashes
-  have recharged and its cameras are free. For the first jump, that's exactly when the rig is ready
-  and the tests are over. A later one may wait longer than the rig turns out to need, but by no more
-  than the largest doubt about a delay. The device that a jump "waits for" is one that held it up.
+- Each jump gets the first moment, from when it's due, at which the measurements say that its
+  flashes have recharged and its cameras are free. For the first jump, that's exactly when the rig
+  is ready and the tests are over. A later one may wait longer than the rig turns out to need, but
+  by no more than the largest doubt about a delay. The device that a jump "waits for" is one that
+  held it up.
 - A shot's "apart at most" is the widest gap between the middles of its flashes.
 - The time for which each frame is shown adds up to 2 to 3 s, for an orbit of up to 125 frames.
 
 ## What's only tested
-The proofs stop at the values that the stages work out. What's printed and drawn from them is tested.
+The proofs stop at the values that the stages work out. What's printed and drawn from them is
+tested.
 - Reading the booth file: that a valid one is accepted, that its numbers and jumps are read rightly,
   and the messages for mistakes.
 - How tight the measured bounds are. Looser ones would leave more cameras out and make jumps wait
@@ -82,11 +85,11 @@ The proofs stop at the values that the stages work out. What's printed and drawn
 - The report's text, including the names of cameras left out, and of flashes and cameras waited for.
 - The pictures: the renderer against a plain version, each camera's place on the ring, and the GIFs,
   their timing and the order of their frames with a separate reader.
-- Rendering holds one row of pixels for each camera that's being drawn, and one shared row of depths.
-  A test measures what's held whenever a piece of a picture is passed on, closely enough to show one
-  row too many in the widest frames. Between those moments, it's only tested to be within a limit
-  that's smaller than one frame. The whole command's memory was measured by hand: a frame of a billion
-  pixels took 18 s for both files, in under 14 MB. The sample booth takes 0.06 s.
+- Rendering holds one row of pixels for each camera that's being drawn, and one shared row of
+  depths. A test measures what's held whenever a piece of a picture is passed on, closely enough to
+  show one row too many in the widest frames. Between those moments, it's only tested to be within a
+  limit that's smaller than one frame. The whole command's memory was measured by hand: a frame of a
+  billion pixels took 18 s for both files, in under 14 MB. The sample booth takes 0.06 s.
 
 ## The code
 In the order that a run uses them, src/ has booth (the file), hardware (the simulation), measure,
