@@ -136,6 +136,21 @@ test "if no camera fits, each is named and it exits with 1" with scenarios {
   })
 }
 
+// Its rows are all open for 33 - 22 - 9 = 2 ms whatever its jitter, and the flash needs 0.81 ms.
+test "a shaky camera that fits with a millisecond to spare is kept, given more tests"
+    with scenarios {
+  shaky_booth = """
+    flash key delay=60us jitter=10us duration=800us recharge=2.5s
+    camera webcam angle=0 flash=key delay=118ms jitter=9ms readout=22ms exposure=33ms
+    jump ann at=5s
+    """
+
+  with_booth(shaky_booth, () => {
+    result = run_command("booth --tests 1000")
+    expect result.exit_code == 0 and result.stdout.contains("Shot ann: 1 frame,")
+  })
+}
+
 fn saved(path: Str) -> gif_reader.Pictures {
   gif_reader.decode(read_file_bytes(path) else panic("{path} wasn't saved"))
 }
