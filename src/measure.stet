@@ -65,6 +65,22 @@ fn Gauge.probe(self, turn: Size) -> Int {
   min(middle, 2 * @least + @jitter + first_probe) + 1
 }
 
+// Whether this turn's probe leaves less in doubt, if the device responds after this long.
+spec fn Gauge.learns_from(self, turn: Int, response: Int) -> Bool {
+  var after = self
+  after.record(@probe(turn), had_responded: response < @probe(turn))
+  after.most - after.least < @most - @least
+}
+
+// Until a delay is known exactly, one of any two turns can narrow it, if the jitter falls right.
+claim every gauge: Gauge, delay: Int, turn: Size {
+  if 0 <= gauge.least <= delay <= gauge.most and gauge.least < gauge.most {
+    any either in [turn, turn + 1] {
+      gauge.learns_from(either, delay) or gauge.learns_from(either, delay + gauge.jitter)
+    }
+  }
+}
+
 type CameraGauges { top: Gauge, bottom: Gauge }
 
 // The tests so far. Every flash has recharged by `charged_at`, and every camera is idle by `now`.

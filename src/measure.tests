@@ -49,6 +49,25 @@ test "64 tests leave less than three times the jitter in doubt, and 1,000 little
   expect careful.top.spread() < jitter * 3 / 2 and careful.bottom.spread() < jitter * 3 / 2
 }
 
+// No number of tests can take the jitter itself out of the bounds. A flash's jitter blurs the
+// probes, so it slows the cameras' search too.
+test "with enough tests, any device's bounds close in on its real delay and jitter" (
+  flash_delay: DeviceTime,
+  flash_jitter: DeviceTime,
+  delay: DeviceTime,
+  jitter: DeviceTime,
+  readout: DeviceTime,
+  seed: Int,
+) {
+  set_time_limit(120s)
+  flash = Flash("key", flash_delay, flash_jitter, 500, 0)
+  found = measured(flash, Camera("a", 0, 0, delay, jitter, readout, 9_000), 10_000, seed)
+  expect found.flashes[0].delay.spread() - flash_jitter <= flash_jitter / 100
+  for row in [found.cameras[0].top, found.cameras[0].bottom] {
+    expect row.spread() - jitter <= jitter / 50 + flash_jitter / 2
+  }
+}
+
 test "the tests wait for the flash to recharge, and no longer" {
   found = measured(Flash("key", 0, 0, 1_000, 2_000_000), Camera("a", 0, 0, 50_000, 0, 0, 9_000), 3)
 
