@@ -11,7 +11,7 @@ saw.
 It prints the measurements, the triggers and the timetable. Among them are these lines:
 
     flash  trigger   light falls in    all rows open
-    south   -1.542  -0.346 to 0.348  -0.627 to 0.629
+    south   -1.542  -0.346 to 0.348  -0.629 to 0.631
 
     Left out old-phone: its rows are surely all open for 0.000 ms, and flash east needs 1.040 ms
 

@@ -55,14 +55,22 @@ fn Gauge.bounds(self) -> Bounds { Bounds { least: @least, most: @most + @jitter 
 // Starting from the middle of the range would make each round take an hour.
 const first_probe = 64_000
 
-// Once the range is as narrow as the jitter, only a lucky early or late response can narrow it
-// more. So the probes move about within the jitter, by these eighths of it.
-const probe_eighths = [4, 2, 6, 1, 7]
-
 // How long after the trigger the next test should look at this row.
+//
+// While the range is wide, either answer narrows it. Once it's nearly as narrow as the jitter, only
+// a lucky response can, so turns try for an early one just below `most`, and for a late one just
+// above `least`.
 fn Gauge.probe(self, turn: Size) -> Int {
-  middle = (@least + @most) / 2 + @jitter * probe_eighths[turn % probe_eighths.size] / 8
-  min(middle, 2 * @least + @jitter + first_probe) + 1
+  doubt = @most - @least
+  aim = if doubt > 2 * @jitter {
+    (@least + @most + @jitter) / 2
+  } else if turn % 2 == 0 {
+    @most - 1 - doubt / 4
+  } else {
+    @least + @jitter + doubt / 4
+  }
+
+  min(aim, 2 * @least + @jitter + first_probe) + 1
 }
 
 // Whether this turn's probe leaves less in doubt, if the device responds after this long.
@@ -73,9 +81,9 @@ spec fn Gauge.learns_from(self, turn: Int, response: Int) -> Bool {
 }
 
 // Until a delay is known exactly, one of any two turns can narrow it, if the jitter falls right.
-claim every gauge: Gauge, delay: Int, turn: Size {
-  if 0 <= gauge.least <= delay <= gauge.most and gauge.least < gauge.most {
-    any either in [turn, turn + 1] {
+claim every gauge: Gauge, delay: Int, turn: TestCount {
+  if 0 <= gauge.least <= delay <= gauge.most <= 2 * max_device_time and gauge.least < gauge.most {
+    any either in [turn - 1, turn] {
       gauge.learns_from(either, delay) or gauge.learns_from(either, delay + gauge.jitter)
     }
   }
