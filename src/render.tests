@@ -27,6 +27,11 @@ test "a shutter that's late loses its bottom rows, and one that's early its top 
   expect dark_rows(picture(frame_of(-41_500))) == [0, 1]
 }
 
+test "a tall, well-timed frame has no dark band" {
+  tall = Format { width: 100, height: 800 }
+  expect dark_rows(picture(frame_of(-35_000), format: tall)).size == 0
+}
+
 test "a row that catches half of the flash is half as bright" {
   whole = picture(frame_of(-35_000))[30]
   half = picture(frame_of(-30_000))[30]
