@@ -32,6 +32,20 @@ test "a tall, well-timed frame has no dark band" {
   expect dark_rows(picture(frame_of(-35_000), format: tall)).size == 0
 }
 
+test "no pixel of a well-timed frame is black, whatever the frame's shape and angle" (
+  format: Format,
+  angle: Angle,
+  guest: Size,
+  any_row: u16,
+) {
+  var view = View(frame_of(-35_000), angle, guest, 0, format)
+  var row = List.filled(format.width, u8(0)), depths = List.filled(format.width, 0.0)
+  for y in [0, Int(any_row) % format.height, format.height - 1] {
+    view.draw_row(y, edit row, edit depths)
+    expect row.count(value => value % 16 == 0) == 0
+  }
+}
+
 test "a row that catches half of the flash is half as bright" {
   whole = picture(frame_of(-35_000))[30]
   half = picture(frame_of(-30_000))[30]
