@@ -117,7 +117,10 @@ fn Lens.backdrop(self, x: F64, y: F64, gain: F64) -> u8 {
   // The curtain is nearly flat across one picture.
   phase = curtain_folds * (@angle - across * (ring_radius + room_radius) / room_radius) / math.tau
   fold = (2.0 * (phase - phase.floor()) - 1.0).abs()
-  pixel(:curtain, gain * (0.5 + 0.25 * fold - 0.5 * across * across + 0.45 * down))
+
+  // It fades upward and outward, but never to black, which would look like a mistimed shutter.
+  glow = max(0.5 - 0.5 * across * across + 0.45 * down, 0.2)
+  pixel(:curtain, gain * (glow + 0.25 * fold))
 }
 
 // Draws one frame. It keeps the outlines of the scene at the time of the last row, and no pixels.
