@@ -20,6 +20,7 @@ pub fn seconds(time: Int) -> Text { Millionths.units(time).text() }
 pub fn degrees(angle: Angle) -> Text { Thousandths.units(angle).text().without_trailing_zeros() }
 
 expect parse_time("80us") == 80 and parse_time("1.25ms") == 1_250 and parse_time("3s") == 3_000_000
+expect parse_time(each("80.0us", "0.0800ms", "0.0000800s")) == 80
 expect parse_time(each("5", "ms", "0.5us", "0.0001ms", "1m", "99999999999999999s")) is none
 expect parse_degrees("22.5") == 22_500 and degrees(22_500) == "22.5" and degrees(90_000) == "90"
 expect parse_degrees(each("360", "-1", "north")) is none
