@@ -1,12 +1,13 @@
 // Times and angles, as people write them.
 import ./hardware { Angle }
 
+type Whole = Decimal(0)
 type Thousandths = Decimal(3)
 type Millionths = Decimal(6)
 
 // Reads a time such as 80us, 1.25ms or 3s, in microseconds. It's never rounded.
 pub fn parse_time(text: Str) -> Int? {
-  if text.strip_suffix("us") is some(number) { return number.to_int() }
+  if text.strip_suffix("us") is some(number) { return Whole.read(number)?.units }
   if text.strip_suffix("ms") is some(number) { return Thousandths.read(number)?.units }
   Millionths.read(try text.strip_suffix("s"))?.units
 }
