@@ -27,12 +27,6 @@ pub data CameraTiming { flash: Size, top: Bounds, bottom: Bounds, exposure: Devi
 // The lists are in the rig's order. By `ended`, the last test is over.
 pub data Survey { flashes: List<FlashTiming>, cameras: List<CameraTiming>, ended: Int }
 
-// Whether no delay is in doubt by more than this.
-pub spec fn Survey.is_exact_within(self, doubt: Int) -> Bool {
-  every flash in @flashes { flash.delay.most - flash.delay.least <= doubt }
-    and every camera in @cameras { camera.bottom.most - camera.bottom.least <= doubt }
-}
-
 // Closes in on a delay, which is from `least` to `most` before any jitter is added.
 type Gauge { least: Int = 0, most: Int = 2 * max_device_time, jitter: DeviceTime }
 

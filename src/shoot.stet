@@ -56,6 +56,16 @@ spec fn starts_after(time: Int, plan: Plan, instant: Int) -> Bool {
     }
 }
 
+// Whether no device that the plan triggers has a delay that's in doubt by more than this.
+spec fn is_exact_within(survey: Survey, plan: Plan, doubt: Int) -> Bool {
+  every i, flash in survey.flashes {
+    if plan.firings[i] is not none { flash.delay.most - flash.delay.least <= doubt }
+  }
+    and every i, camera in survey.cameras {
+      if plan.roles[i] is :triggered_at(_) { camera.bottom.most - camera.bottom.least <= doubt }
+    }
+}
+
 // The first jump waits for the rig to be ready and for the tests to be over, and for nothing else.
 pub proof fn first_jump_waits_for_the_rig(rig: Rig, survey: Survey, plan: Plan, instant: Int) {
   require survey.is_true_of(rig.flashes, rig.cameras), survey.is_up_to_date_with(rig)
@@ -108,9 +118,9 @@ pub fn jump(edit rig: Rig, survey: ProofOnly<Survey>, plan: Plan, instant: Int) 
   }
 
   // Nor is it too careful: once the rig is really ready, the next jump waits no longer than the
-  // largest doubt about a delay.
+  // largest doubt about a device that it uses.
   claim every next: Int, doubt: Int {
-    if survey.is_exact_within(doubt)
+    if is_exact_within(survey, plan, doubt)
         and schedule.is_ready(survey, plan, none, next)
         and is_rig_ready(rig, plan, next - doubt) {
       schedule.is_ready(survey, plan, instant, next)
