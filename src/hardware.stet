@@ -136,6 +136,7 @@ pub spec fn Rig.is_quiet_by(self, time: Int) -> Bool {
 // Every device is ready at time 0. The seed decides the jitter.
 pub fn Rig.new(take flashes: List<Flash>, take cameras: List<Camera>, seed: Int) -> Rig {
   require cameras.all(camera => camera.flash < flashes.size)
+  claim result.flashes == flashes and result.cameras == cameras
   claim result.is_unused()
 
   charged_at = List.filled(flashes.size, 0)
@@ -174,9 +175,11 @@ pub fn Rig.expose(edit self, index: Size, trigger: Int) -> Sweep {
 }
 
 // Triggers a camera in bulb mode, and lets go when the light is out. A row can't close too soon in
-// that mode, so it's lit exactly if it opened before then.
+// that mode, so it's lit exactly if it opened before then. Letting go frees the camera at once,
+// even if its rows haven't opened yet.
 pub fn Rig.take_test_photo(edit self, index: Size, trigger: Int, light: Span) -> TestPhoto {
   proved require index < @cameras.size and trigger >= @true_idle_at()[index]
+  claim @idle_at == (old @idle_at).with_item_at(index, max(trigger, light.end))
 
   sweep = @expose(index, trigger)
   @idle_at[index] = max(trigger, light.end)
