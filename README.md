@@ -56,7 +56,9 @@ the program never panics isn't proved.
 - If a booth file is accepted, each of its cameras is in the booth once, with the flash that its
   line names. The cameras are sorted by angle and the jumps by time, and sorting doesn't reorder
   ties.
-- The measured bounds always contain each device's real delays.
+- The measured bounds always contain each device's real delays. Until a camera's delay is known
+  exactly, one of any two tests that are aimed at it can narrow the bounds, if the jitter falls
+  right.
 - Every row of every frame is open for the whole of its own camera's flash, and that flash is alight
   at the jump's instant. A jump fires no flash whose cameras are all left out.
 - Each light falls in the plan's "light falls in", and all of its cameras' rows are open throughout
@@ -65,12 +67,13 @@ the program never panics isn't proved.
   that's alight at the instant, and the plan has the right reason. Every other camera gives exactly
   one frame when a jump is shot, and the frames keep the cameras' order.
 - No flash is triggered before it has really recharged, and no camera while it's busy, in the test
-  flashes or the jumps.
+  flashes or the jumps. In a test, a camera counts as free once the light is out, even if its
+  shutter hasn't opened yet.
 - Each jump gets the first moment, from when it's due, at which the measurements say that its
   flashes have recharged and its cameras are free. For the first jump, that's exactly when the rig
   is ready and the tests are over. A later one may wait longer than the rig turns out to need, but
-  by no more than the largest doubt about a delay. The device that a jump "waits for" is one that
-  held it up.
+  by no more than the largest doubt about a device that it uses. The device that a jump "waits for"
+  is one that held it up.
 - A shot's "apart at most" is the widest gap between the middles of its flashes.
 - The time for which each frame is shown adds up to 2 to 3 s, for an orbit of up to 125 frames.
 
@@ -79,12 +82,13 @@ The proofs stop at the values that the stages work out. What's printed and drawn
 tested.
 - Reading the booth file: that a valid one is accepted, that its numbers and jumps are read rightly,
   and the messages for mistakes.
-- How tight the measured bounds are. Looser ones would leave more cameras out and make jumps wait
-  longer, and break no proof.
+- How quickly the measured bounds close in. A camera whose time to spare is less than its jitter may
+  be left out after 64 tests, and kept after 1,000.
 - That the command hands the booth and its options to the stages, and shoots every jump.
 - The report's text, including the names of cameras left out, and of flashes and cameras waited for.
-- The pictures: the renderer against a plain version, each camera's place on the ring, and the GIFs,
-  their timing and the order of their frames with a separate reader.
+- The pictures: the renderer against a plain version, that a well-timed frame has no black pixel,
+  each camera's place on the ring, and the GIFs, their timing and the order of their frames with a
+  separate reader.
 - Rendering holds one row of pixels for each camera that's being drawn, and one shared row of
   depths. A test measures what's held whenever a piece of a picture is passed on, closely enough to
   show one row too many in the widest frames. Between those moments, it's only tested to be within a
