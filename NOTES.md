@@ -1,37 +1,40 @@
 # Notes
 
 ## Open questions
-SPEC.md is a brief, so these were decided here. The owner may want them otherwise.
-- **Is jitter known?** No number of test flashes can rule out a rare late trigger. So each device's
-  jitter is taken from its data sheet, and its delay and readout are measured. The uncertainty that
-  a plan allows for is the jitter, plus whatever the tests left open.
-- **What is "the same instant"?** Every flash has to be alight at one microsecond, the top of the
-  jump. A flash that's too unsteady to promise that isn't fired, and its cameras are left out. Each
-  frame is drawn at the middle of its own flash, so frames can differ by about the flashes' jitter.
-  That has no limit: two 200 ms flashes with 150 ms of jitter gave frames 55 ms apart. The
-  alternative is a limit, beyond which a flash isn't fired.
-- **When is a camera free after a test photo?** As soon as the light is out, because letting go of
-  the bulb is taken to cancel the photo. So with a flash that recharges at once, a camera with a
-  900 ms delay gets three tests in 0.7 s. The alternative is to wait until the camera says that it
-  has finished, which would make those tests take longer.
-- **Should a near miss get more tests?** Every booth gets the number in `--tests`, so a camera that
-  only just fits can be left out, and the report doesn't say that more tests might keep it. The
-  alternative is to test until each camera surely fits or surely doesn't, at a recharge for each.
-- **Does a camera see other flashes?** No. It has one assigned flash, and the booth is otherwise dark.
-- **What if a flash is still recharging when a jump is due?** The jump waits. No camera is dropped
-  to keep a jump on time.
+None.
 
 ## Rules that must always hold
 1. No picture has a dark band: a flash fires only when every row of its cameras is open, however
    the measured uncertainty falls.
 2. The measurements never promise too much: a device's real delay is always within them.
-3. Every camera catches the same instant of the jump.
+3. Every camera catches the same instant of the jump: every flash that's fired is alight at one
+   microsecond.
 4. No flash is triggered before it has recharged, and no jump waits longer than it has to.
 5. A camera is left out only if, by the measurements, it can't fit, and then it's named.
 6. The frames that remain keep their order around the ring.
 7. Rendering holds no more than one row of pixels for each camera.
+8. If the report says that more tests can't keep a camera, no number of tests and no seed keeps it.
+9. With the exposure that the report gives, and the same options, the camera is kept. With a
+   microsecond less, it isn't. So a camera's exposure must never affect the measurements.
 
 ## Other rules
+- Each device's jitter comes from its data sheet, and its delay and readout are measured. A plan
+  allows for the jitter, plus whatever the tests left open.
+- Each frame is drawn at the middle of its own flash, so frames can differ by about the flashes'
+  jitter. That has no limit, since each shot reports how far apart its frames are. A flash that's
+  too unsteady to be sure of the instant isn't fired, and its cameras are left out.
+- In a test, a camera is free once the light is out, even if its shutter hasn't opened yet.
+- A camera sees only its own flash.
+- A jump waits for a recharge, and no camera is dropped to keep it on time.
+- No more tests are run than `--tests` asks for, even for a near miss. Instead, each "Left out" line
+  is followed by a line of advice, which goes by the measurements and the data sheets alone.
+- The advice says that more tests may keep a camera exactly when its flash's jitter is less than the
+  flash's duration, and its exposure is at least the sum of its shortest possible readout, its
+  jitter, the flash's duration and the flash's jitter. The shortest possible readout is the earliest
+  "bottom row opens", less the latest "top row opens", plus the camera's jitter, or 0 if that's
+  negative.
+- The advice then gives the shortest exposure at which the same measurements would keep the camera,
+  unless the flash is too unsteady or the figure is over 3600 s.
 - Test flashes are exempt from rule 1. They're timed to light only part of a frame, in bulb mode,
   and a light sensor times the flash itself. Every flash is tested, even one with no cameras.
 - A flash whose cameras are all left out isn't fired for a jump, and no jump waits for it.
