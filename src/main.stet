@@ -69,7 +69,7 @@ fn run(options: Options) {
 
   triggers = plan.make(survey)
   print_section(report.triggers(rig, triggers))
-  if triggers.roles.all(role => role is :left_out(_)) { fail Failure.no_camera_fits }
+  if triggers.roles.all(role => role is :left_out(_, _)) { fail Failure.no_camera_fits }
 
   slots = schedule.make(survey, triggers, setup.jumps.map(jump => jump.due))
   print_section(report.timetable(rig, survey, setup.jumps, slots))

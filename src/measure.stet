@@ -19,10 +19,22 @@ pub spec fn Bounds.allow_for(self, delay: Int, jitter: Int) -> Bool {
 }
 
 // What's known of a flash. `charged_at` is when it recovers from its last test.
-pub data FlashTiming { delay: Bounds, duration: DeviceTime, recharge: DeviceTime, charged_at: Int }
+pub data FlashTiming {
+  delay: Bounds,
+  jitter: DeviceTime,
+  duration: DeviceTime,
+  recharge: DeviceTime,
+  charged_at: Int,
+}
 
 // What's known of a camera: how long after a trigger its top and bottom rows open.
-pub data CameraTiming { flash: Size, top: Bounds, bottom: Bounds, exposure: DeviceTime }
+pub data CameraTiming {
+  flash: Size,
+  top: Bounds,
+  bottom: Bounds,
+  jitter: DeviceTime,
+  exposure: DeviceTime,
+}
 
 // The lists are in the rig's order. By `ended`, the last test is over.
 pub data Survey { flashes: List<FlashTiming>, cameras: List<CameraTiming>, ended: Int }
@@ -178,12 +190,14 @@ pub spec fn Survey.is_true_of(self, flashes: [Flash], cameras: [Camera]) -> Bool
     and @cameras.size == cameras.size
     and every i, flash in flashes {
       @flashes[i].delay.allow_for(flash.true_delay(), flash.jitter)
+        and @flashes[i].jitter == flash.jitter
         and @flashes[i].duration == flash.duration
         and @flashes[i].recharge == flash.recharge
     }
     and every i, camera in cameras {
       @cameras[i].top.allow_for(camera.true_top_delay(), camera.jitter)
         and @cameras[i].bottom.allow_for(camera.true_bottom_delay(), camera.jitter)
+        and @cameras[i].jitter == camera.jitter
         and @cameras[i].exposure == camera.exposure
         and @cameras[i].flash == camera.flash
     }
@@ -216,6 +230,7 @@ pub fn survey(edit rig: Rig, tests: TestCount) -> Survey {
   Survey {
     flashes: List.filled_by(rig.flashes.size, i => FlashTiming {
       delay: bench.flashes[i].bounds(),
+      jitter: rig.flashes[i].jitter,
       duration: rig.flashes[i].duration,
       recharge: rig.flashes[i].recharge,
       charged_at: bench.lights[i].end + rig.flashes[i].recharge,
@@ -224,6 +239,7 @@ pub fn survey(edit rig: Rig, tests: TestCount) -> Survey {
       flash: rig.cameras[i].flash,
       top: bench.cameras[i].top.bounds(),
       bottom: bench.cameras[i].bottom.bounds(),
+      jitter: rig.cameras[i].jitter,
       exposure: rig.cameras[i].exposure,
     }),
     ended: bench.now,

@@ -7,7 +7,10 @@ pub type Reason =
   | unsteady_flash                      // Its flash might be dark at the instant.
   | short_window(has: Int, needs: Int)  // Its rows aren't all surely open for long enough.
 
-pub type Role = triggered_at(Int) | left_out(Reason)
+// What would keep a camera that's left out.
+pub data Advice { may_more_tests_keep: Bool }
+
+pub type Role = triggered_at(Int) | left_out(Reason, Advice)
 
 // The flash's light is sure to fall within `light`, and every row of all its cameras is sure to be
 // open throughout `open`.
@@ -56,6 +59,17 @@ fn flash_trigger(flash: FlashTiming) -> Int {
   -flash.delay.most - (flash.duration - 1 - flash.delay.spread()) / 2
 }
 
+// At best, tests leave only the jitter in doubt, and find the shortest readout that's still
+// possible.
+fn advice_for(camera: CameraTiming, flash: FlashTiming) -> Advice {
+  shortest_readout = max(camera.bottom.least - camera.top.most + camera.jitter, 0)
+  best_window = camera.exposure - shortest_readout - camera.jitter
+  Advice {
+    may_more_tests_keep: flash.jitter < flash.duration
+      and best_window >= flash.duration + flash.jitter,
+  }
+}
+
 // Centers the camera's window on its flash's light.
 fn role_of(camera: CameraTiming, flash: FlashTiming) -> Role {
   claim if result is :triggered_at(trigger) {
@@ -63,17 +77,20 @@ fn role_of(camera: CameraTiming, flash: FlashTiming) -> Role {
       and catches_the_light(camera, trigger, flash, flash_trigger(flash))
   }
 
-  claim if result is :left_out(reason) {
+  claim if result is :left_out(reason, _) {
     cannot_fit(camera, flash) and reason.is_true_of(camera, flash)
   }
 
-  if flash.delay.spread() >= flash.duration { return :left_out(:unsteady_flash) }
+  if flash.delay.spread() >= flash.duration {
+    return :left_out(:unsteady_flash, advice_for(camera, flash))
+  }
 
   light = possible_light(flash, flash_trigger(flash))
   window = sure_window(camera, 0)
   slack = window.length() - light.length()
   if slack < 0 {
-    return :left_out(:short_window(max(window.length(), 0), light.length()))
+    reason = Reason.short_window(max(window.length(), 0), light.length())
+    return :left_out(reason, advice_for(camera, flash))
   }
 
   :triggered_at(light.start - slack / 2 - window.start)
@@ -137,7 +154,7 @@ pub spec fn Plan.is_safe_for(self, survey: Survey) -> Bool {
 pub fn make(survey: Survey) -> Plan {
   claim result.is_safe_for(survey)
   claim every i, camera in survey.cameras {
-    if result.roles[i] is :left_out(reason) {
+    if result.roles[i] is :left_out(reason, _) {
       flash = survey.flashes[camera.flash]
       cannot_fit(camera, flash) and reason.is_true_of(camera, flash)
     }

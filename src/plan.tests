@@ -1,12 +1,18 @@
 fn bounds(least: Int, most: Int) -> Bounds { Bounds { least, most } }
 
-fn flash_of(delay: Bounds, duration: Int) -> FlashTiming {
-  FlashTiming { delay, duration, recharge: 0, charged_at: 0 }
+fn flash_of(delay: Bounds, duration: Int, jitter: Int = 0) -> FlashTiming {
+  FlashTiming { delay, jitter, duration, recharge: 0, charged_at: 0 }
 }
 
 // Every row of this camera is surely open from 1,330 to 1,000 + exposure.
 fn camera_of(exposure: Int, flash: Size = 0) -> CameraTiming {
-  CameraTiming { flash, top: bounds(1_000, 1_030), bottom: bounds(1_300, 1_330), exposure }
+  CameraTiming {
+    flash,
+    top: bounds(1_000, 1_030),
+    bottom: bounds(1_300, 1_330),
+    jitter: 10,
+    exposure,
+  }
 }
 
 test "a flash's window is the intersection of its cameras', and an unused flash doesn't fire" {
@@ -21,16 +27,20 @@ test "a flash's window is the intersection of its cameras', and an unused flash 
       },
       none,
     ],
-    roles: [:triggered_at(-1_890), :triggered_at(-1_390), :left_out(:short_window(120, 121))],
+    roles: [
+      :triggered_at(-1_890),
+      :triggered_at(-1_390),
+      :left_out(:short_window(120, 121), Advice { may_more_tests_keep: true }),
+    ],
   }
 }
 
 test "a camera whose top closes before its bottom opens has no window" {
-  expect role_of(camera_of(200), flash_of(bounds(0, 0), 5)) == :left_out(:short_window(0, 5))
+  expect role_of(camera_of(200), flash_of(bounds(0, 0), 5)) is :left_out(:short_window(0, 5), _)
 }
 
 test "a flash has to last longer than its delay is in doubt" {
-  expect role_of(camera_of(9_000), flash_of(bounds(50, 70), 20)) == :left_out(:unsteady_flash)
+  expect role_of(camera_of(9_000), flash_of(bounds(50, 70), 20)) is :left_out(:unsteady_flash, _)
   expect role_of(camera_of(9_000), flash_of(bounds(50, 70), 21)) is :triggered_at(_)
 }
 
@@ -55,6 +65,7 @@ test "agrees with a search of every pair of triggers" (sizes: [Small; 8]) {
     flash: 0,
     top: bounds(delay, delay + doubt),
     bottom: bounds(delay + readout, delay + readout + doubt),
+    jitter: 0,
     exposure: 3 * exposure + more_exposure,
   }
 
@@ -65,6 +76,41 @@ test "agrees with a search of every pair of triggers" (sizes: [Small; 8]) {
     expect plan.firings[0] is none
     for camera_at in -30..=0 {
       for flash_at in -15..=0 { expect not always_works(camera, camera_at, flash, flash_at) }
+    }
+  }
+}
+
+// Whether the camera is kept for any of the real delays that the bounds allow, once they're known.
+fn fits_for_some_delays(camera: CameraTiming, flash: FlashTiming) -> Bool {
+  for lit in flash.delay.least..=flash.delay.most - flash.jitter {
+    for top in camera.top.least..=camera.top.most - camera.jitter {
+      for bottom in max(top, camera.bottom.least)..=camera.bottom.most - camera.jitter {
+        known_camera = CameraTiming {
+          ..camera,
+          top: bounds(top, top + camera.jitter),
+          bottom: bounds(bottom, bottom + camera.jitter),
+        }
+
+        known_flash = FlashTiming { ..flash, delay: bounds(lit, lit + flash.jitter) }
+        if role_of(known_camera, known_flash) is :triggered_at(_) { return true }
+      }
+    }
+  }
+
+  false
+}
+
+test "more tests may keep a camera exactly if some delays that are still possible fit" (
+  sizes: [Small; 9],
+) {
+  [flash_jitter, flash_doubt, duration, jitter, readout, top_early, top_late, early, late] = sizes
+  flash = flash_of(bounds(7, 7 + flash_jitter + flash_doubt), duration + 1, flash_jitter)
+  top = bounds(10 - top_early, 10 + jitter + top_late)
+  bottom = bounds(10 + 2 * readout - early, 10 + 2 * readout + jitter + late)
+  for exposure in 1..=40 {
+    camera = CameraTiming { flash: 0, top, bottom, jitter, exposure }
+    if role_of(camera, flash) is :left_out(_, advice) {
+      expect advice.may_more_tests_keep == fits_for_some_delays(camera, flash)
     }
   }
 }

@@ -3,7 +3,7 @@ import unicode
 import ./booth { Jump }
 import ./hardware { Rig }
 import ./measure { Bounds, Survey }
-import ./plan { Firing, Plan, Reason }
+import ./plan { Advice, Firing, Plan, Reason }
 import ./schedule { Slot }
 import ./shoot { Frame }
 import ./units { degrees, milliseconds, seconds }
@@ -36,6 +36,10 @@ fn explanation(reason: Reason, flash_name: Str) -> Text {
   }
 }
 
+fn suggestion(advice: Advice) -> Text {
+  if advice.may_more_tests_keep { "More tests may keep it." } else { "More tests can't keep it." }
+}
+
 pub fn triggers(rig: Rig, plan: Plan) -> Text {
   var flashes: List<List<Text>> = [["flash", "trigger", "light falls in", "all rows open"]]
   for i, flash in rig.flashes {
@@ -57,8 +61,10 @@ pub fn triggers(rig: Rig, plan: Plan) -> Text {
     match plan.roles[i] {
       :triggered_at(trigger) =>
         cameras.push(["{cameras.size}", camera.name, flash_name, milliseconds(trigger)])
-      :left_out(reason) =>
+      :left_out(reason, advice) => {
         left_out.add("Left out {camera.name}: {explanation(reason, flash_name)}\n")
+        left_out.add("  {suggestion(advice)}\n")
+      }
     }
   }
 

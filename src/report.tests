@@ -21,6 +21,7 @@ fn survey() -> Survey {
   Survey {
     flashes: List.filled_by(4, i => FlashTiming {
       delay: Bounds { least: 100 + i, most: 200 + i },
+      jitter: 0,
       duration: 1,
       recharge: 0,
       charged_at: 0,
@@ -29,6 +30,7 @@ fn survey() -> Survey {
       flash: rig().cameras[i].flash,
       top: Bounds { least: 3_000 + i, most: 4_000 + i },
       bottom: Bounds { least: 5_000 + i, most: 6_000 + i },
+      jitter: 0,
       exposure: 1,
     }),
     ended: 7_000_008,
@@ -65,9 +67,9 @@ test "each camera is listed with its own flash, whether it gives a frame or is l
 
   roles: List<plan.Role> = [
     :triggered_at(-31),
-    :left_out(:unsteady_flash),
+    :left_out(:unsteady_flash, Advice { may_more_tests_keep: true }),
     :triggered_at(-32),
-    :left_out(:short_window(44, 45)),
+    :left_out(:short_window(44, 45), Advice { may_more_tests_keep: false }),
     :triggered_at(-33),
   ]
 
@@ -87,7 +89,9 @@ test "each camera is listed with its own flash, whether it gives a frame or is l
         3  e       key     -0.033
 
     Left out b: flash shaky is too unsteady to be sure of the instant
+      More tests may keep it.
     Left out d: its rows are surely all open for 0.044 ms, and flash fill needs 0.045 ms
+      More tests can't keep it.
 
     """
 }

@@ -5,6 +5,7 @@ import ./measure { Bounds, CameraTiming, FlashTiming }
 fn slots_for(recharge: Int, dues: [Int]) -> List<Slot> {
   flash = FlashTiming {
     delay: Bounds { least: 0, most: 20 },
+    jitter: 20,
     duration: 101,
     recharge,
     charged_at: 1_000 + recharge,
@@ -14,6 +15,7 @@ fn slots_for(recharge: Int, dues: [Int]) -> List<Slot> {
     flash: 0,
     top: Bounds { least: 900, most: 900 },
     bottom: Bounds { least: 1_000, most: 1_000 },
+    jitter: 0,
     exposure: 4_000,
   }
 
