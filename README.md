@@ -14,9 +14,17 @@ It prints the measurements, the triggers and the timetable. Among them are these
     south   -1.542  -0.346 to 0.348  -0.629 to 0.631
 
     Left out old-phone: its rows are surely all open for 0.000 ms, and flash east needs 1.040 ms
+      More tests can't keep it. It would fit with exposure=35.970ms
+    Left out webcam: its rows are surely all open for 0.000 ms, and flash west needs 1.270 ms
+      More tests may keep it. It would fit with exposure=36.765ms
 
     jump  name              due     caught  waits for
        2  bridesmaid   7.000000   9.001390  flash east
+
+The line under a camera that's left out says what would keep it. "May" means that it would fit for
+some delays that the measurements still allow, so a higher `--tests` is worth a try. The exposure is
+the shortest that keeps it with the same options, and can be pasted into the booth file. There's
+none if the flash is too unsteady, or if it would be over 3600 s.
 
 Open tmp/pictures/1-bride-orbit.gif in a browser to circle the first jump. 1-bride-sheet.gif has the
 same frames side by side.

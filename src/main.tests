@@ -33,7 +33,7 @@ const steady_report = """
       2  back    key    -36.499
 
   Left out slow: its rows are surely all open for 0.000 ms, and flash key needs 1.000 ms
-    More tests can't keep it.
+    More tests can't keep it. It would fit with exposure=21.000ms
 
   Jumps in s, counted from the end of the tests
 

@@ -1,14 +1,15 @@
 // Decides when to trigger each device, from the measurements alone. Times here count from the
 // instant that's to be caught, so one plan serves for every jump.
-import ./hardware { Span }
+import ./hardware { DeviceTime, Span }
 import ./measure { Bounds, CameraTiming, FlashTiming, Survey }
 
 pub type Reason =
   | unsteady_flash                      // Its flash might be dark at the instant.
   | short_window(has: Int, needs: Int)  // Its rows aren't all surely open for long enough.
 
-// What would keep a camera that's left out.
-pub data Advice { may_more_tests_keep: Bool }
+// What would keep a camera that's left out. `exposure` is the shortest that would with today's
+// measurements, or none if no exposure that a camera can have would.
+pub data Advice { may_more_tests_keep: Bool, exposure: DeviceTime? }
 
 pub type Role = triggered_at(Int) | left_out(Reason, Advice)
 
@@ -59,15 +60,11 @@ fn flash_trigger(flash: FlashTiming) -> Int {
   -flash.delay.most - (flash.duration - 1 - flash.delay.spread()) / 2
 }
 
-// At best, tests leave only the jitter in doubt, and find the shortest readout that's still
-// possible.
-fn advice_for(camera: CameraTiming, flash: FlashTiming) -> Advice {
+// At best, tests leave only the jitter in doubt, and find the shortest readout that's possible.
+fn may_more_tests_keep(camera: CameraTiming, flash: FlashTiming) -> Bool {
   shortest_readout = max(camera.bottom.least - camera.top.most + camera.jitter, 0)
   best_window = camera.exposure - shortest_readout - camera.jitter
-  Advice {
-    may_more_tests_keep: flash.jitter < flash.duration
-      and best_window >= flash.duration + flash.jitter,
-  }
+  flash.jitter < flash.duration and best_window >= flash.duration + flash.jitter
 }
 
 // Centers the camera's window on its flash's light.
@@ -81,8 +78,9 @@ fn role_of(camera: CameraTiming, flash: FlashTiming) -> Role {
     cannot_fit(camera, flash) and reason.is_true_of(camera, flash)
   }
 
+  may_keep = may_more_tests_keep(camera, flash)
   if flash.delay.spread() >= flash.duration {
-    return :left_out(:unsteady_flash, advice_for(camera, flash))
+    return :left_out(:unsteady_flash, Advice { may_more_tests_keep: may_keep, exposure: none })
   }
 
   light = possible_light(flash, flash_trigger(flash))
@@ -90,7 +88,8 @@ fn role_of(camera: CameraTiming, flash: FlashTiming) -> Role {
   slack = window.length() - light.length()
   if slack < 0 {
     reason = Reason.short_window(max(window.length(), 0), light.length())
-    return :left_out(reason, advice_for(camera, flash))
+    exposure = DeviceTime.of(camera.exposure - slack)
+    return :left_out(reason, Advice { may_more_tests_keep: may_keep, exposure })
   }
 
   :triggered_at(light.start - slack / 2 - window.start)

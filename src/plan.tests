@@ -30,7 +30,7 @@ test "a flash's window is the intersection of its cameras', and an unused flash 
     roles: [
       :triggered_at(-1_890),
       :triggered_at(-1_390),
-      :left_out(:short_window(120, 121), Advice { may_more_tests_keep: true }),
+      :left_out(:short_window(120, 121), Advice { may_more_tests_keep: true, exposure: 451 }),
     ],
   }
 }
@@ -113,4 +113,12 @@ test "more tests may keep a camera exactly if some delays that are still possibl
       expect advice.may_more_tests_keep == fits_for_some_delays(camera, flash)
     }
   }
+}
+
+test "an exposure is advised up to the longest that a booth file allows" {
+  longest = hardware.max_device_time
+  expect role_of(camera_of(1), flash_of(bounds(0, 0), longest - 330))
+    is :left_out(_, Advice { exposure: some(3_600_000_000), .. })
+  expect role_of(camera_of(1), flash_of(bounds(0, 0), longest - 329))
+    is :left_out(_, Advice { exposure: none, .. })
 }

@@ -37,7 +37,14 @@ fn explanation(reason: Reason, flash_name: Str) -> Text {
 }
 
 fn suggestion(advice: Advice) -> Text {
-  if advice.may_more_tests_keep { "More tests may keep it." } else { "More tests can't keep it." }
+  verdict = if advice.may_more_tests_keep {
+    "More tests may keep it."
+  } else {
+    "More tests can't keep it."
+  }
+
+  exposure = advice.exposure else return verdict
+  "{verdict} It would fit with exposure={milliseconds(exposure)}ms"
 }
 
 pub fn triggers(rig: Rig, plan: Plan) -> Text {

@@ -67,9 +67,9 @@ test "each camera is listed with its own flash, whether it gives a frame or is l
 
   roles: List<plan.Role> = [
     :triggered_at(-31),
-    :left_out(:unsteady_flash, Advice { may_more_tests_keep: true }),
+    :left_out(:unsteady_flash, Advice { may_more_tests_keep: true, exposure: none }),
     :triggered_at(-32),
-    :left_out(:short_window(44, 45), Advice { may_more_tests_keep: false }),
+    :left_out(:short_window(44, 45), Advice { may_more_tests_keep: false, exposure: 46 }),
     :triggered_at(-33),
   ]
 
@@ -91,7 +91,7 @@ test "each camera is listed with its own flash, whether it gives a frame or is l
     Left out b: flash shaky is too unsteady to be sure of the instant
       More tests may keep it.
     Left out d: its rows are surely all open for 0.044 ms, and flash fill needs 0.045 ms
-      More tests can't keep it.
+      More tests can't keep it. It would fit with exposure=0.046ms
 
     """
 }
