@@ -1,6 +1,7 @@
 // These tests run the real main on a simulated machine.
 import server/scenarios { CommandResult, read_file_bytes, run_command }
 import ./gif_reader
+import ./units
 
 // Nothing here has jitter, so every number in the report can be worked out by hand.
 const steady_booth = """
@@ -418,6 +419,72 @@ test "after one test a readout may be 0, and an exposure over an hour isn't advi
 
   with_booth(text, () => {
     expect run_command("booth --tests 1") == nothing_fits(printed)
+  })
+}
+
+// Times of a few units make near misses common, and the largest unit comes close to the limits.
+type Few = Int where 0 <= it <= 6
+
+table Unit | micros: Int {
+  tiny     | 1
+  usual    | 997
+  huge     | 100_000_000
+}
+
+data DrawnBooth { unit: Unit, flash: [Few; 3], camera: [Few; 4] }
+
+fn DrawnBooth.exposure(self) -> Text { "{(4 * @camera[3] + 1) * @unit.micros}us" }
+
+// The camera that's drawn comes second, on the second flash, so another's advice wouldn't pass.
+fn DrawnBooth.text(self, exposure: Str) -> Text {
+  unit = @unit.micros
+  """
+    flash spare delay=60us jitter=10us duration=800us recharge=1s
+    flash key delay={@flash[0] * unit}us jitter={@flash[1] / 2 * unit}us duration={(@flash[2] + 1) * unit}us recharge=0s
+    camera other angle=0 flash=spare delay=50ms jitter=2ms readout=20ms exposure=1ms
+    camera drawn angle=9 flash=key delay={@camera[0] * unit}us jitter={@camera[1] * unit}us readout={@camera[2] * unit}us exposure={exposure}
+    """
+}
+
+// The line that follows the drawn camera's "Left out" line, or none if it's kept.
+fn advice_printed(text: Str, options: Str) -> Text? {
+  scenarios.write_file("booth", text)
+  result = run_command("booth {options}")
+  left_out = result.stdout.cut_text("Left out drawn:").1
+  expect result.exit_code == if left_out is none { 0 } else { 1 }
+  (try left_out).lines()[1]
+}
+
+test "the advised exposure keeps a camera when it's pasted in, and a microsecond less doesn't" (
+  drawn: DrawnBooth,
+  more_tests: u8,
+  seed: Int,
+) with scenarios {
+  options = "--tests {1 + Int(more_tests)} --seed {seed}"
+  with_booth("", () => {
+    advice = advice_printed(drawn.text(drawn.exposure()), options) else return
+    exposure = advice.cut_text("exposure=").1 else return
+    expect advice_printed(drawn.text(exposure), options) is none
+
+    micros = units.parse_time(exposure) else panic("the booth file took it")
+    expect advice_printed(drawn.text("{micros - 1}us"), options) is some(again)
+      and again.ends_with(" It would fit with exposure={exposure}")
+  })
+}
+
+test "if more tests can't keep a camera, other seeds and numbers of tests don't" (
+  drawn: DrawnBooth,
+  more_tests: u8,
+  seed: Int,
+  other_seed: Int,
+) with scenarios {
+  text = drawn.text(drawn.exposure())
+  with_booth("", () => {
+    advice = advice_printed(text, "--tests {1 + Int(more_tests)} --seed {seed}") else return
+    if not advice.starts_with("  More tests can't keep it.") { return }
+    for tests in [1, 64, 1_000] {
+      expect advice_printed(text, "--tests {tests} --seed {other_seed}") is not none
+    }
   })
 }
 

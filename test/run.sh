@@ -41,6 +41,7 @@ jump last at=31536000s
 END
 "$PROGRAM" slow.booth --tests 1000000 > report
 expect_line '^Shot last: 1 frame,'
+expect_line "^  More tests can't keep it.$"
 
 # 20,000 cameras on 500 flashes. Every tenth one reads out too slowly to fit.
 awk 'BEGIN {
@@ -53,4 +54,5 @@ awk 'BEGIN {
 }' > large.booth
 "$PROGRAM" large.booth --out large --width 8 --height 10 > report
 test "$(grep -c '^Left out c[0-9]*0:' report)" -eq 2000
+test "$(grep -c "^  More tests can't keep it. It would fit with exposure=2[12]\.[0-9]*ms$" report)" -eq 2000
 expect_line '^Shot everyone: 18,*000 frames'
