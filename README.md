@@ -74,6 +74,11 @@ the program never panics isn't proved.
 - A camera is left out only if, by the measurements, no triggers could promise it all of a flash
   that's alight at the instant, and the plan has the right reason. Every other camera gives exactly
   one frame when a jump is shot, and the frames keep the cameras' order.
+- If the plan says that more tests can't keep a camera, no number of tests and no seed keeps it. It
+  says "may" exactly when the rule in NOTES.md does.
+- With the same measurements, the advised exposure keeps the camera, and no shorter one does. If
+  none is advised, no exposure up to 3600 s keeps it. That a new exposure leaves the measurements
+  the same is only tested.
 - No flash is triggered before it has really recharged, and no camera while it's busy, in the test
   flashes or the jumps. In a test, a camera counts as free once the light is out, even if its
   shutter hasn't opened yet.

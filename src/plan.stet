@@ -1,6 +1,6 @@
 // Decides when to trigger each device, from the measurements alone. Times here count from the
 // instant that's to be caught, so one plan serves for every jump.
-import ./hardware { DeviceTime, Span }
+import ./hardware { Camera, DeviceTime, Flash, Span }
 import ./measure { Bounds, CameraTiming, FlashTiming, Survey }
 
 pub type Reason =
@@ -74,8 +74,10 @@ fn role_of(camera: CameraTiming, flash: FlashTiming) -> Role {
       and catches_the_light(camera, trigger, flash, flash_trigger(flash))
   }
 
-  claim if result is :left_out(reason, _) {
-    cannot_fit(camera, flash) and reason.is_true_of(camera, flash)
+  claim if result is :left_out(reason, advice) {
+    cannot_fit(camera, flash)
+      and reason.is_true_of(camera, flash)
+      and advice.is_true_of(camera, flash)
   }
 
   may_keep = may_more_tests_keep(camera, flash)
@@ -113,6 +115,18 @@ pub spec fn Reason.is_true_of(self, camera: CameraTiming, flash: FlashTiming) ->
       and has == max(camera.exposure - row_doubt, 0)
       and needs == flash.duration + light_doubt
   }
+}
+
+// Whether the advice is the right one, by the measurements and the data sheets.
+pub spec fn Advice.is_true_of(self, camera: CameraTiming, flash: FlashTiming) -> Bool {
+  readout = max(camera.bottom.least - camera.top.most + camera.jitter, 0)
+  needed_at_best = readout + camera.jitter + flash.duration + flash.jitter
+  light_doubt = flash.delay.most - flash.delay.least
+  row_doubt = last_opening(camera, 0) - min(camera.top.least, camera.bottom.least)
+  needed_today = row_doubt + flash.duration + light_doubt
+  @may_more_tests_keep == (flash.jitter < flash.duration and camera.exposure >= needed_at_best)
+    and (@exposure is not none) == (light_doubt < flash.duration and needed_today <= 3_600_000_000)
+    and if @exposure is some(exposure) { exposure == needed_today and exposure > camera.exposure }
 }
 
 // When the last row may open, and when the first may close.
@@ -153,9 +167,11 @@ pub spec fn Plan.is_safe_for(self, survey: Survey) -> Bool {
 pub fn make(survey: Survey) -> Plan {
   claim result.is_safe_for(survey)
   claim every i, camera in survey.cameras {
-    if result.roles[i] is :left_out(reason, _) {
+    if result.roles[i] is :left_out(reason, advice) {
       flash = survey.flashes[camera.flash]
-      cannot_fit(camera, flash) and reason.is_true_of(camera, flash)
+      cannot_fit(camera, flash)
+        and reason.is_true_of(camera, flash)
+        and advice.is_true_of(camera, flash)
     }
   }
 
@@ -192,4 +208,40 @@ pub fn make(survey: Survey) -> Plan {
   }
 
   Plan { firings, roles }
+}
+
+// Any number of tests, with any seed, gives a survey that's true of the same devices.
+pub proof fn no_tests_keep_a_hopeless_camera(
+  flashes: [Flash],
+  cameras: [Camera],
+  survey: Survey,
+  other: Survey,
+  index: Size,
+) {
+  require survey.is_true_of(flashes, cameras), other.is_true_of(flashes, cameras)
+  require index < cameras.size
+  claim if make(survey) returns plan and make(other) returns other_plan {
+    if plan.roles[index] is :left_out(_, advice) and not advice.may_more_tests_keep {
+      other_plan.roles[index] is :left_out(_, _)
+    }
+  }
+}
+
+// With the same measurements of a camera and its flash, the exposures that keep it are just those
+// from the advised one up. If none is advised, none keeps it.
+pub proof fn the_advised_exposure_is_the_shortest(
+  survey: Survey,
+  again: Survey,
+  index: Size,
+  exposure: DeviceTime,
+) {
+  require index < survey.cameras.size, index < again.cameras.size
+  require again.cameras[index] == CameraTiming { ..survey.cameras[index], exposure }
+  require again.flashes == survey.flashes, survey.cameras[index].flash < survey.flashes.size
+  claim if make(survey) returns plan and make(again) returns new_plan {
+    if plan.roles[index] is :left_out(_, advice) {
+      (new_plan.roles[index] is :triggered_at(_))
+        == (advice.exposure is some(shortest) and exposure >= shortest)
+    }
+  }
 }
