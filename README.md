@@ -97,6 +97,9 @@ tested.
   and the messages for mistakes.
 - How quickly the measured bounds close in. A camera whose time to spare is less than its jitter may
   be left out after 64 tests, and kept after 1,000.
+- That a camera's exposure doesn't affect the measurements, and that the printed one keeps the
+  camera when it's pasted in. Also, that "may keep it" means that some delays which are still
+  possible would fit.
 - That the command hands the booth and its options to the stages, and shoots every jump.
 - The report's text, including the names of cameras left out, and of flashes and cameras waited for.
 - The pictures: the renderer against a plain version, that a well-timed frame has no black pixel,

@@ -68,6 +68,21 @@ test "with enough tests, any device's bounds close in on its real delay and jitt
   }
 }
 
+// The exposure that the plan advises relies on this.
+test "exposures make no difference to the measurements" (
+  flash_times: [DeviceTime; 4],
+  camera_times: [[DeviceTime; 5]; 2],
+  tests: u8,
+  seed: Int,
+) {
+  flash = Flash("key", flash_times[0], flash_times[1], flash_times[2], flash_times[3])
+  var rig = Rig([flash], camera_times.map(n => Camera("a", 0, 0, n[0], n[1], n[2], n[3])), seed)
+  var other = Rig([flash], camera_times.map(n => Camera("a", 0, 0, n[0], n[1], n[2], n[4])), seed)
+  var expected = survey(edit rig, Int(tests) + 1)
+  for i, n in camera_times { expected.cameras[i].exposure = n[4] }
+  expect survey(edit other, Int(tests) + 1) == expected
+}
+
 test "the tests wait for the flash to recharge, and no longer" {
   found = measured(Flash("key", 0, 0, 1_000, 2_000_000), Camera("a", 0, 0, 50_000, 0, 0, 9_000), 3)
 
