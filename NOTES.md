@@ -1,21 +1,29 @@
 # Notes
 
 ## Open questions
-None.
+- Should a spare that misses only the instant get a line of its own? "All rows open" can be a
+  microsecond off center. A spare that fills it exactly, and whose delay is in doubt by a microsecond
+  less than its duration, then has no trigger that's both inside it and sure of the instant. It's
+  left out, and as it isn't too unsteady, its line gives two equal figures: "it needs 2.001 ms, and
+  the rows of camera side are surely all open for 2.001 ms".
 
 ## Rules that must always hold
-1. No picture has a dark band: a flash fires only when every row of its cameras is open, however
-   the measured uncertainty falls.
+1. No picture has a dark band: a flash, or a spare in its place, fires only when every row of its
+   cameras is open, however the measured uncertainty falls.
 2. The measurements never promise too much: a device's real delay is always within them.
-3. Every camera catches the same instant of the jump: every flash that's fired is alight at one
-   microsecond.
-4. No flash is triggered before it has recharged, and no jump waits longer than it has to.
+3. Every camera catches the same instant of the jump: every flash or spare that's fired is alight at
+   one microsecond.
+4. No flash or spare is triggered before it has recharged, and no jump waits longer than it has to.
 5. A camera is left out only if, by the measurements, it can't fit, and then it's named.
 6. The frames that remain keep their order around the ring.
 7. Rendering holds no more than one row of pixels for each camera.
 8. If the report says that more tests can't keep a camera, no number of tests and no seed keeps it.
 9. With the exposure that the report gives, and the same options, the camera is kept. With a
    microsecond less, it isn't. So a camera's exposure must never affect the measurements.
+10. Spares cost nothing but testing time. Against the same booth without its spares, with the same
+    options, every camera and flash has the same measurements and trigger, the same cameras are
+    kept, and no jump is caught later. So a spare must never use up another device's jitter.
+11. In each jump, exactly one of a used flash and its spares fires.
 
 ## Other rules
 - Each device's jitter comes from its data sheet, and its delay and readout are measured. A plan
@@ -24,7 +32,7 @@ None.
   jitter. That has no limit, since each shot reports how far apart its frames are. A flash that's
   too unsteady to be sure of the instant isn't fired, and its cameras are left out.
 - In a test, a camera is free once the light is out, even if its shutter hasn't opened yet.
-- A camera sees only its own flash.
+- A camera sees only its own flash, or in a jump, the spare that fires in its place.
 - A jump waits for a recharge, and no camera is dropped to keep it on time.
 - No more tests are run than `--tests` asks for, even for a near miss. Instead, each "Left out" line
   is followed by a line of advice, which goes by the measurements and the data sheets alone.
@@ -38,9 +46,22 @@ None.
 - Test flashes are exempt from rule 1. They're timed to light only part of a frame, in bulb mode,
   and a light sensor times the flash itself. Every flash is tested, even one with no cameras.
 - A flash whose cameras are all left out isn't fired for a jump, and no jump waits for it.
+- A spare is tested in every round, like a flash with no cameras.
+- A spare can be used if some trigger makes it surely alight at the instant, with all of its light
+  within its flash's "all rows open". It gets the nearest such trigger to the one that it would get
+  as a flash, and its row shows that even if no jump needs it.
+- A spare that can't be used is named after the left-out cameras, in the file's order, with no
+  advice. Unless it's too unsteady, its line names its flash's kept camera whose rows are surely all
+  open for the shortest time, or the first around the ring in a tie. The spares of an unused flash
+  are unused, and get no line.
+- Jumps are timed in order, and none is changed to help a later one. A flash or spare recharges from
+  its own last firing, in a test or a jump.
+- If several devices hold a jump up equally, it "waits for" the first flash in the file, or the spare
+  that fires in that flash's place. Failing that, it waits for the first camera around the ring.
 - Cameras at the same angle, and jumps due at the same time, keep the file's order.
 - A booth file is UTF-8, and its lines end with LF or CR LF. A CR by itself doesn't end a comment.
-- Names are made of A-Z, a-z, 0-9, - and _. Two flashes or two cameras can't share one, but jumps can.
+- Names are made of A-Z, a-z, 0-9, - and _. No two of the flashes and spares can share one, nor can
+  two cameras, but jumps can.
 - A device's times are at most an hour, a jump is due within a year, and there are at most a million
   tests. These limits only keep the clock from overflowing.
 - A frame's sides are 2 to 65,535 pixels. A sheet that would be larger than that is refused, with
