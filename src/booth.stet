@@ -1,4 +1,5 @@
-// Reads a booth file, which has a line for each flash, camera and jump. README.md has the format.
+// Reads a booth file, which has a line for each flash, spare, camera and jump. README.md has the
+// format.
 import ./hardware { Camera, DeviceTime, Flash }
 import ./units
 
@@ -8,7 +9,8 @@ type DueTime = Int where 0 <= it <= 365 * 24 * 3_600_000_000
 // `due` counts from when the test flashes are over.
 pub data Jump { name: Text, due: DueTime }
 
-// The cameras are in order around the ring, and the jumps in order of time.
+// The flashes and their spares are in the file's order, the cameras in order around the ring, and
+// the jumps in order of time.
 pub data Booth { flashes: List<Flash>, cameras: List<Camera>, jumps: List<Jump> }
 
 pub data Mistake { line_number: Int, message: Text }
@@ -79,17 +81,31 @@ fn Settings.device_time(edit self, key: Str, least: Int = 0) -> DeviceTime {
   fail @mistake("{key} has to be from {least}us to 3600s")
 }
 
-fn read_flash(name: Str, edit settings: Settings) -> Flash {
+// Returns the position of the flash that a setting names, which can't be a spare.
+fn Settings.flash(edit self, key: Str, flashes: [Flash], indexes: Map<Text, Size>) -> Size {
+  name = @text(key)
+  index = indexes.get(name) else fail @mistake("no flash named {name} comes before this line")
+  if flashes[index].spare_for is not none { fail @mistake("{name} is a spare, not a flash") }
+  index
+}
+
+fn read_flash(name: Str, edit settings: Settings, spare_for: Size?) -> Flash {
   Flash(
     name,
     delay: settings.device_time("delay"),
     jitter: settings.device_time("jitter"),
     duration: settings.device_time("duration", least: 1),
     recharge: settings.device_time("recharge"),
+    spare_for: spare_for,
   )
 }
 
-fn read_camera(name: Str, edit settings: Settings, flash_indexes: Map<Text, Size>) -> Camera {
+fn read_camera(
+  name: Str,
+  edit settings: Settings,
+  flashes: [Flash],
+  flash_indexes: Map<Text, Size>,
+) -> Camera {
   claim if succeeds {
     result.name == name
       and (old settings).unread.get("flash") is some(flash_name)
@@ -99,9 +115,7 @@ fn read_camera(name: Str, edit settings: Settings, flash_indexes: Map<Text, Size
   angle_text = settings.text("angle")
   angle = units.parse_degrees(angle_text)
     else fail settings.mistake("angle has to be from 0 to 359.999 degrees")
-  flash_name = settings.text("flash")
-  flash = flash_indexes.get(flash_name)
-    else fail settings.mistake("no flash named {flash_name} comes before this line")
+  flash = settings.flash("flash", flashes, flash_indexes)
   Camera(
     name,
     angle,
@@ -148,17 +162,29 @@ fn read_lines(lines: [Str]) -> Booth fails Mistake {
     name = words[1]
     var settings = Settings.parse(line_number, words[2..])
     match words[0] {
-      "flash" => {
-        if flash_indexes.has(name) { fail settings.mistake("two flashes are named {name}") }
+      "flash" | "spare" => {
+        is_spare = words[0] == "spare"
+        if flash_indexes.get(name) is some(other) {
+          has_spare = is_spare or booth.flashes[other].spare_for is not none
+          kinds = if has_spare { "flashes or spares" } else { "flashes" }
+          fail settings.mistake("two {kinds} are named {name}")
+        }
+
+        spare_for = if is_spare {
+          some(settings.flash("for", booth.flashes, flash_indexes))
+        } else {
+          none
+        }
+
         flash_indexes[name] = booth.flashes.size
-        booth.flashes.push(read_flash(name, edit settings))
+        booth.flashes.push(read_flash(name, edit settings, spare_for))
       }
       "camera" => {
         if not camera_names.add(name) { fail settings.mistake("two cameras are named {name}") }
-        booth.cameras.push(read_camera(name, edit settings, flash_indexes))
+        booth.cameras.push(read_camera(name, edit settings, booth.flashes, flash_indexes))
       }
       "jump" => booth.jumps.push(read_jump(name, edit settings))
-      else => fail settings.mistake("a line has to start with flash, camera or jump")
+      else => fail settings.mistake("a line has to start with flash, spare, camera or jump")
     }
 
     for key, _ in settings.unread { fail settings.mistake("a {words[0]} has no setting {key}") }

@@ -21,30 +21,41 @@ test "cameras go in order of angle and jumps in order of time, with ties as in t
   expect booth.jumps.map(jump => jump.name) == ["d", "z", "b", "c"]
 }
 
-fn flash_text(name: Str, n: [DeviceTime; 4]) -> Text {
-  "flash {name} recharge={n[3]}us delay={n[0]}us duration={max(n[2], 1)}us jitter={n[1]}us\n"
+fn flash_settings(n: [DeviceTime; 4]) -> Text {
+  "recharge={n[3]}us delay={n[0]}us duration={max(n[2], 1)}us jitter={n[1]}us\n"
 }
 
 // With so few, cameras often share an angle, and jumps a time.
 type Quarter = Int where 0 <= it <= 3
 
-type Line = flash([DeviceTime; 4]) | camera(Quarter, u8, [DeviceTime; 4]) | jump(Quarter) | comment
+type Line =
+  | flash([DeviceTime; 4])
+  | spare(u8, [DeviceTime; 4])
+  | camera(Quarter, u8, [DeviceTime; 4])
+  | jump(Quarter)
+  | comment
 
 test "a file of any lines reads back as it was written" (
   first: [DeviceTime; 4],
   lines: List<Line>,
 ) {
-  var text = "", flashes = List<Flash>()
+  var text = "", flashes = List<Flash>(), flash_positions = List<Size>()
   var cameras_at = List.filled(4, List<Camera>()), jumps_at = List.filled(4, List<Jump>())
   for number, line in [Line.flash(first)] + lines {
     match line {
       :flash(n) => {
         name = "f{flashes.size}"
-        text.add(flash_text(name, n))
+        text.add("flash {name} {flash_settings(n)}")
+        flash_positions.push(flashes.size)
         flashes.push(Flash(name, n[0], n[1], max(n[2], 1), n[3]))
       }
+      :spare(choice, n) => {
+        flash = flash_positions[Int(choice) % flash_positions.size]
+        text.add("spare s{number} for=f{flash} {flash_settings(n)}")
+        flashes.push(Flash("s{number}", n[0], n[1], max(n[2], 1), n[3], spare_for: flash))
+      }
       :camera(quarter, choice, n) => {
-        flash = Int(choice) % flashes.size
+        flash = flash_positions[Int(choice) % flash_positions.size]
         text.add("camera c{number} exposure={max(n[3], 1)}us readout={n[2]}us flash=f{flash} ")
         text.add("jitter={n[1]}us angle={90 * quarter} delay={n[0]}us\n")
         cameras_at[quarter].push(
@@ -75,7 +86,7 @@ fn complaint(line: Str) -> Text {
 }
 
 test "each mistake is explained, with its line" {
-  expect complaint("lamp x") == "a line has to start with flash, camera or jump"
+  expect complaint("lamp x") == "a line has to start with flash, spare, camera or jump"
   expect complaint(each("jump", "jump at=1s", "jump ../x at=1s"))
     == "the second word has to be a name, of A-Z a-z 0-9 - _"
   expect complaint("jump x 1s") == "expected KEY=VALUE, but found 1s"
@@ -91,6 +102,26 @@ test "each mistake is explained, with its line" {
   expect complaint("camera a") == "two cameras are named a"
   expect complaint("camera b angle=360") == "angle has to be from 0 to 359.999 degrees"
   expect complaint("camera b angle=1 flash=fill") == "no flash named fill comes before this line"
+}
+
+test "a spare needs an earlier flash and a name of its own, and nothing can name it" {
+  settings = "delay=80us jitter=5us duration=1ms recharge=2s"
+  (line, message) = each(
+    ("spare x {settings}", "for is missing"),
+    ("spare x for=x {settings}", "no flash named x comes before this line"),
+    ("spare x for=later {settings}", "no flash named later comes before this line"),
+    ("spare x for=two {settings}", "two is a spare, not a flash"),
+    ("camera x angle=0 flash=two {timings}", "two is a spare, not a flash"),
+    ("spare key for=key {settings}", "two flashes or spares are named key"),
+    ("spare two for=key {settings}", "two flashes or spares are named two"),
+    ("flash two {settings}", "two flashes or spares are named two"),
+    ("spare x for=key delay=0s jitter=0s duration=0s", "duration has to be from 1us to 3600s"),
+    ("spare x for=key {settings} angle=0", "a spare has no setting angle"),
+    ("flash x for=key {settings}", "a flash has no setting for"),
+  )
+
+  text = "{flash_line}spare two for=key {settings}\n{line}\nflash later {settings}"
+  expect parse(text) fails Mistake(mistake) and mistake == Mistake { line_number: 3, message }
 }
 
 const wedding: [u8] = embed "../examples/wedding.booth"

@@ -25,13 +25,15 @@ pub fn Span.intersect(self, other: Span) -> Span {
 }
 
 // A flash lights `delay` after its trigger, and up to `jitter` later than that. It recharges once
-// its light is out.
+// its light is out. A spare is a flash too, and can fire in place of the one whose position is
+// `spare_for`.
 pub type Flash {
   pub readonly name: Text,
   delay: DeviceTime,
   pub readonly jitter: DeviceTime,
   pub readonly duration: DeviceTime,
   pub readonly recharge: DeviceTime,
+  pub readonly spare_for: Size?,
 }
 
 pub fn Flash.new(
@@ -40,8 +42,9 @@ pub fn Flash.new(
   jitter: DeviceTime,
   duration: DeviceTime,
   recharge: DeviceTime,
+  spare_for: Size? = none,
 ) -> Flash {
-  Flash { name, delay, jitter, duration, recharge }
+  Flash { name, delay, jitter, duration, recharge, spare_for }
 }
 
 pub spec fn Flash.true_delay(self) -> Int { @delay }
