@@ -116,6 +116,7 @@ pub type Rig {
   charged_at: List<Int>,
   idle_at: List<Int>,
   rng: random.Rng,
+  spare_rng: random.Rng,  // Spares have their own, so that they change no other device's tests.
 }
   claim every camera in @cameras { camera.flash < @flashes.size }
   claim @charged_at.size == @flashes.size and @idle_at.size == @cameras.size
@@ -144,7 +145,14 @@ pub fn Rig.new(take flashes: List<Flash>, take cameras: List<Camera>, seed: Int)
 
   charged_at = List.filled(flashes.size, 0)
   idle_at = List.filled(cameras.size, 0)
-  Rig { flashes, cameras, charged_at, idle_at, rng: random.new(seed) }
+  Rig {
+    flashes,
+    cameras,
+    charged_at,
+    idle_at,
+    rng: random.new(seed),
+    spare_rng: random.stream(seed, 1),
+  }
 }
 
 // Triggers a flash, and returns when it was alight, as the booth's light sensor reports it.
@@ -156,7 +164,8 @@ pub fn Rig.fire(edit self, index: Size, trigger: Int) -> Span {
   if trigger < @charged_at[index] { panic("a flash was triggered before it had recharged") }
 
   flash = @flashes[index]
-  start = trigger + flash.delay + @rng.between(0, flash.jitter)
+  edit rng = if flash.spare_for is none { @rng } else { @spare_rng }
+  start = trigger + flash.delay + rng.between(0, flash.jitter)
   light = Span { start, end: start + flash.duration }
   @charged_at[index] = light.end + flash.recharge
   light

@@ -26,6 +26,16 @@ test "jitter takes every value up to its limit, and no other" {
   expect camera_delays == Set.of([1_000, 1_001, 1_002])
 }
 
+test "a spare has jitter of its own" {
+  flashes = [Flash("key", 100, 2, 500, 0), Flash("key-2", 100, 2, 500, 0, spare_for: 0)]
+  var rig = Rig(flashes, [], seed: 1), pairs = Set<(Int, Int)>()
+  for trigger in 0..1_000_000 by 10_000 {
+    _ = pairs.add((rig.fire(0, trigger).start - trigger, rig.fire(1, trigger).start - trigger))
+  }
+
+  expect pairs.size == 9 and pairs.all(pair => 100 <= pair.1 <= 102)
+}
+
 test "a test photo shows which rows opened before the light went out" {
   end = each(1_000, 1_001, 1_300, 1_301)
   var rig = small_rig(0)

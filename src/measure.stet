@@ -25,6 +25,7 @@ pub data FlashTiming {
   duration: DeviceTime,
   recharge: DeviceTime,
   charged_at: Int,
+  spare_for: Size? = none,
 }
 
 // What's known of a camera: how long after a trigger its top and bottom rows open.
@@ -193,6 +194,7 @@ pub spec fn Survey.is_true_of(self, flashes: [Flash], cameras: [Camera]) -> Bool
         and @flashes[i].jitter == flash.jitter
         and @flashes[i].duration == flash.duration
         and @flashes[i].recharge == flash.recharge
+        and @flashes[i].spare_for == flash.spare_for
     }
     and every i, camera in cameras {
       @cameras[i].top.allow_for(camera.true_top_delay(), camera.jitter)
@@ -234,6 +236,7 @@ pub fn survey(edit rig: Rig, tests: TestCount) -> Survey {
       duration: rig.flashes[i].duration,
       recharge: rig.flashes[i].recharge,
       charged_at: bench.lights[i].end + rig.flashes[i].recharge,
+      spare_for: rig.flashes[i].spare_for,
     }),
     cameras: List.filled_by(rig.cameras.size, i => CameraTiming {
       flash: rig.cameras[i].flash,

@@ -83,6 +83,31 @@ test "exposures make no difference to the measurements" (
   expect survey(edit other, Int(tests) + 1) == expected
 }
 
+test "a spare changes no other device's measurements, and leaves no flash longer to recharge" (
+  flash_times: [[DeviceTime; 4]; 3],
+  camera_times: [DeviceTime; 4],
+  tests: u8,
+  seed: Int,
+) {
+  [a, b, c] = flash_times
+  key = Flash("key", a[0], a[1], a[2], a[3])
+  spare = Flash("key-2", b[0], b[1], b[2], b[3], spare_for: 0)
+  fill = Flash("fill", c[0], c[1], c[2], c[3])
+  [delay, jitter, readout, exposure] = camera_times
+  var plain = Rig([key, fill], [Camera("a", 0, 1, delay, jitter, readout, exposure)], seed)
+  var rig = Rig([key, spare, fill], [Camera("a", 0, 2, delay, jitter, readout, exposure)], seed)
+
+  without = survey(edit plain, Int(tests) + 1)
+  found = survey(edit rig, Int(tests) + 1)
+  expect found.cameras == [CameraTiming { ..without.cameras[0], flash: 2 }]
+  for i, flash in [found.flashes[0], found.flashes[2]] {
+    expect flash.delay == without.flashes[i].delay
+    expect flash.charged_at - found.ended <= without.flashes[i].charged_at - without.ended
+  }
+
+  expect found.flashes[1].delay.least <= b[0] and b[0] + b[1] <= found.flashes[1].delay.most
+}
+
 test "the tests wait for the flash to recharge, and no longer" {
   found = measured(Flash("key", 0, 0, 1_000, 2_000_000), Camera("a", 0, 0, 50_000, 0, 0, 9_000), 3)
 
