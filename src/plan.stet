@@ -13,12 +13,16 @@ pub data Advice { may_more_tests_keep: Bool, exposure: DeviceTime? }
 
 pub type Role = triggered_at(Int) | left_out(Reason, Advice)
 
+// Why a spare can't be used. The rows of `camera` are surely all open for `has`.
+pub type SpareReason = unsteady | short_window(camera: Size, has: Int, needs: Int)
+
 // The flash's light is sure to fall within `light`, and every row of all its cameras is sure to be
-// open throughout `open`.
+// open throughout `open`. A spare's cameras are those of its flash.
 pub data Firing { trigger: Int, light: Span, open: Span }
 
-// The lists are in the survey's order. A flash with no camera to light has no firing.
-pub data Plan { firings: List<Firing?>, roles: List<Role> }
+// The lists are in the survey's order. A flash with no camera to light has no firing, and nor do
+// its spares. Any other spare has either a firing or a reason, at its position among the flashes.
+pub data Plan { firings: List<Firing?>, roles: List<Role>, spare_reasons: List<SpareReason?> }
 
 // The flash has begun by time 0 even if it's late, and isn't over even if it's early.
 pub spec fn lights_the_instant(flash: FlashTiming, trigger: Int) -> Bool {
@@ -95,6 +99,39 @@ fn role_of(camera: CameraTiming, flash: FlashTiming) -> Role {
   }
 
   :triggered_at(light.start - slack / 2 - window.start)
+}
+
+// The nearest trigger to a flash's own at which the spare fits.
+fn spare_firing(spare: FlashTiming, open: Span) -> Firing? {
+  light = possible_light(spare, 0)
+  earliest = max(open.start - light.start, 1 - spare.delay.least - spare.duration)
+  latest = min(open.end - light.end, -spare.delay.most)
+  if earliest > latest { return none }
+
+  trigger = flash_trigger(spare).clamp(earliest, latest)
+  Firing { trigger, light: possible_light(spare, trigger), open }
+}
+
+// For each flash, the first of its kept cameras whose window is the shortest.
+fn tightest_cameras(survey: Survey, roles: [Role]) -> List<Size?> {
+  var tightest: List<Size?> = List.filled(survey.flashes.size, none)
+  for i, camera in survey.cameras {
+    if roles[i] is :left_out(_, _) { continue }
+    if tightest[camera.flash] is some(other)
+        and sure_window(survey.cameras[other], 0).length() <= sure_window(camera, 0).length() {
+      continue
+    }
+
+    tightest[camera.flash] = i
+  }
+
+  tightest
+}
+
+fn spare_reason(spare: FlashTiming, cameras: [CameraTiming], tightest: Size) -> SpareReason {
+  if spare.delay.spread() >= spare.duration { return :unsteady }
+  has = sure_window(cameras[tightest], 0).length()
+  :short_window(tightest, has, possible_light(spare, 0).length())
 }
 
 // No pair of triggers would do.
@@ -207,7 +244,19 @@ pub fn make(survey: Survey) -> Plan {
     firings[camera.flash] = Firing { trigger, light: possible_light(flash, trigger), open }
   }
 
-  Plan { firings, roles }
+  tightest = tightest_cameras(survey, roles)
+  var spare_reasons: List<SpareReason?> = List.filled(survey.flashes.size, none)
+  for i, spare in survey.flashes {
+    flash = spare.spare_for else continue
+    open = firings[flash]?.open else continue
+    firings[i] = spare_firing(spare, open)
+    if firings[i] is none {
+      camera = tightest[flash] else panic("a flash that fires has a camera")
+      spare_reasons[i] = spare_reason(spare, survey.cameras, camera)
+    }
+  }
+
+  Plan { firings, roles, spare_reasons }
 }
 
 // Any number of tests, with any seed, gives a survey that's true of the same devices.

@@ -32,6 +32,7 @@ test "a flash's window is the intersection of its cameras', and an unused flash 
       :triggered_at(-1_390),
       :left_out(:short_window(120, 121), Advice { may_more_tests_keep: true, exposure: 451 }),
     ],
+    spare_reasons: [none, none],
   }
 }
 
@@ -121,4 +122,62 @@ test "an exposure is advised up to the longest that a booth file allows" {
     is :left_out(_, Advice { exposure: some(3_600_000_000), .. })
   expect role_of(camera_of(1), flash_of(bounds(0, 0), longest - 329))
     is :left_out(_, Advice { exposure: none, .. })
+}
+
+fn spare_of(flash: Size, delay: Bounds, duration: Int) -> FlashTiming {
+  FlashTiming { ..flash_of(delay, duration), spare_for: flash }
+}
+
+// Tries every delay of the spare.
+fn spare_always_works(spare: FlashTiming, trigger: Int, open: Span) -> Bool {
+  for lit in trigger + spare.delay.least..=trigger + spare.delay.most {
+    if not open.start <= lit <= 0 < lit + spare.duration <= open.end { return false }
+  }
+
+  true
+}
+
+test "a spare's trigger agrees with a search of every trigger" {
+  flash = flash_of(bounds(5, 5 + each(0..=1)), each(2..=3))
+  cameras = [camera_of(each(334..=340))]
+  spare = spare_of(0, bounds(3, 3 + each(0..=5)), each(1..=11))
+  plan = make(Survey { flashes: [flash, spare], cameras, ended: 0 })
+  open = plan.firings[0]?.open else panic("the camera fits")
+
+  working = List.filled_by(30, i => -i).filter(at => spare_always_works(spare, at, open))
+  nearest = working.min_by(at => (at - flash_trigger(spare)).abs())
+  expect plan.firings[1] == nearest.map(trigger => Firing {
+    trigger,
+    light: Span { start: trigger + 3, end: trigger + spare.delay.most + spare.duration },
+    open,
+  })
+
+  expect (plan.spare_reasons[1] is none) == (nearest is not none)
+}
+
+test "a spare that's left out names the first of its flash's tightest kept cameras" {
+  flash = flash_of(bounds(0, 0), 100)
+  flashes = [
+    flash,
+    flash,
+    spare_of(1, bounds(10, 30), 151),
+    spare_of(1, bounds(10, 30), 20),
+    flash,
+    spare_of(4, bounds(10, 30), 20),
+  ]
+
+  cameras = [(450, 0), (429, 1), (501, 1), (500, 1), (500, 1), (429, 4)].map(
+    ((exposure, flash_index)) => camera_of(exposure, flash_index)
+  )
+  plan = make(Survey { flashes, cameras, ended: 0 })
+  expect plan.spare_reasons == [none, none, :short_window(3, 170, 171), :unsteady, none, none]
+  expect plan.firings[2..].all(firing => firing is none)
+}
+
+// The window is from -2 to 5, and this spare would need -3 to 4.
+test "a spare that fills the window is left out if it would then miss the instant" {
+  flashes = [flash_of(bounds(0, 0), 2), spare_of(0, bounds(0, 3), 4)]
+  plan = make(Survey { flashes, cameras: [camera_of(337)], ended: 0 })
+  expect plan.firings[0]?.open == Span { start: -2, end: 5 } and plan.firings[1] is none
+  expect plan.spare_reasons[1] == :short_window(0, 7, 7)
 }

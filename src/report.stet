@@ -3,7 +3,7 @@ import unicode
 import ./booth { Jump }
 import ./hardware { Rig }
 import ./measure { Bounds, Survey }
-import ./plan { Advice, Firing, Plan, Reason }
+import ./plan { Advice, Firing, Plan, Reason, SpareReason }
 import ./schedule { Slot }
 import ./shoot { Frame }
 import ./units { degrees, milliseconds, seconds }
@@ -47,6 +47,14 @@ fn suggestion(advice: Advice) -> Text {
   "{verdict} It would fit with exposure={milliseconds(exposure)}ms"
 }
 
+fn spare_explanation(reason: SpareReason, rig: Rig) -> Text {
+  match reason {
+    :unsteady => "it's too unsteady to be sure of the instant"
+    :short_window(camera, has, needs) => "it needs {milliseconds(needs)} ms, and the rows of "
+      + "camera {rig.cameras[camera].name} are surely all open for {milliseconds(has)} ms"
+  }
+}
+
 pub fn triggers(rig: Rig, plan: Plan) -> Text {
   var flashes: List<List<Text>> = [["flash", "trigger", "light falls in", "all rows open"]]
   for i, flash in rig.flashes {
@@ -73,6 +81,11 @@ pub fn triggers(rig: Rig, plan: Plan) -> Text {
         left_out.add("  {suggestion(advice)}\n")
       }
     }
+  }
+
+  for i, spare in rig.flashes {
+    reason = plan.spare_reasons[i] else continue
+    left_out.add("Left out spare {spare.name}: {spare_explanation(reason, rig)}\n")
   }
 
   "\nTriggers in ms, counted from the instant\n\n"

@@ -73,7 +73,7 @@ test "each camera is listed with its own flash, whether it gives a frame or is l
     :triggered_at(-33),
   ]
 
-  expect triggers(rig(), Plan { firings, roles }) == """
+  expect triggers(rig(), Plan { firings, roles, spare_reasons: List.filled(4, none) }) == """
 
     Triggers in ms, counted from the instant
 
@@ -94,6 +94,28 @@ test "each camera is listed with its own flash, whether it gives a frame or is l
       More tests can't keep it. It would fit with exposure=0.046ms
 
     """
+}
+
+fn rig_with_spares() -> Rig {
+  flashes = rig().flashes
+    + [Flash("fill-2", 0, 0, 1, 0, spare_for: 2), Flash("key-2", 0, 0, 1, 0, spare_for: 1)]
+
+  Rig(flashes, rig().cameras, seed: 1)
+}
+
+test "spares that are left out follow the cameras, in the file's order" {
+  var roles = List.filled(5, plan.Role.triggered_at(-31))
+  roles[1] = :left_out(:unsteady_flash, Advice { may_more_tests_keep: true, exposure: none })
+  spare_reasons: List<SpareReason?> = [none, none, none, none, :short_window(3, 54, 55), :unsteady]
+  text = triggers(rig_with_spares(), Plan { firings: List.filled(6, none), roles, spare_reasons })
+  expect text.ends_with("""
+
+    Left out b: flash shaky is too unsteady to be sure of the instant
+      More tests may keep it.
+    Left out spare fill-2: it needs 0.055 ms, and the rows of camera d are surely all open for 0.054 ms
+    Left out spare key-2: it's too unsteady to be sure of the instant
+
+    """)
 }
 
 test "a jump that waits names the very device that it waits for" {

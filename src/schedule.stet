@@ -87,6 +87,7 @@ fn next_slot(survey: Survey, plan: Plan, previous: Int?, due: Int) -> Slot {
 
   var slot = Slot { instant: due }
   for i, flash in survey.flashes {
+    if flash.spare_for is not none { continue }
     firing = plan.firings[i] else continue
     slot.wait_for(:flash(i), max(flash.charged_at, survey.ended) - firing.trigger)
     if previous is some(before) {

@@ -87,7 +87,13 @@ fn fire_flashes(edit rig: Rig, plan: Plan, instant: Int) -> List<Span?> {
 
   var lights = List<Span?>()
   for i, planned in plan.firings {
-    lights.push(if planned is some(firing) { rig.fire(i, instant + firing.trigger) } else { none })
+    lights.push(
+      if planned is some(firing) and rig.flashes[i].spare_for is none {
+        rig.fire(i, instant + firing.trigger)
+      } else {
+        none
+      }
+    )
   }
 
   lights
