@@ -76,12 +76,12 @@ fn run(options: Options) {
 
   format = Format { width: options.width, height: options.height }
   for guest, jump in setup.jumps {
-    invariant if guest < slots.size { shoot.is_rig_ready(rig, triggers, slots[guest].instant) }
+    invariant shoot.is_in_step(rig, survey, triggers, slots[..guest])
 
-    instant = slots[guest].instant
-    frames = shoot.jump(edit rig, proof_only(survey), triggers, instant)
+    slot = slots[guest]
+    frames = shoot.jump(edit rig, proof_only(survey), triggers, slot)
     if options.out is some(folder) {
-      shot = Take { guest, instant, frames }
+      shot = Take { guest, instant: slot.instant, frames }
       save_pictures(folder.path(), "{guest + 1}-{jump.name}", shot, rig.cameras, format)
     }
 

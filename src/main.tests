@@ -75,7 +75,7 @@ fn session(text: Str, tests: measure.TestCount, seed: Int) -> Session {
     + report.timetable(rig, survey, setup.jumps, slots)
   var takes = List<Take>()
   for guest, slot in slots {
-    frames = shoot.jump(edit rig, proof_only(survey), triggers, slot.instant)
+    frames = shoot.jump(edit rig, proof_only(survey), triggers, slot)
     printed.add(report.shot(guest + 1, setup.jumps[guest], frames))
     takes.push(Take { guest, instant: slot.instant, frames })
   }

@@ -40,6 +40,11 @@ pub data CameraTiming {
 // The lists are in the rig's order. By `ended`, the last test is over.
 pub data Survey { flashes: List<FlashTiming>, cameras: List<CameraTiming>, ended: Int }
 
+// The flash whose cameras this one lights, which is itself unless it's a spare.
+pub spec fn Survey.flash_of(self, i: Int) -> Int {
+  if @flashes.get(i) is some(flash) and flash.spare_for is some(other) { other } else { i }
+}
+
 // Closes in on a delay, which is from `least` to `most` before any jitter is added.
 type Gauge { least: Int = 0, most: Int = 2 * max_device_time, jitter: DeviceTime }
 

@@ -24,6 +24,9 @@ pub data Firing { trigger: Int, light: Span, open: Span }
 // its spares. Any other spare has either a firing or a reason, at its position among the flashes.
 pub data Plan { firings: List<Firing?>, roles: List<Role>, spare_reasons: List<SpareReason?> }
 
+// Whether this flash or spare has a trigger.
+pub spec fn Plan.can_use(self, i: Int) -> Bool { @firings.get(i) is some(some(_)) }
+
 // The flash has begun by time 0 even if it's late, and isn't over even if it's early.
 pub spec fn lights_the_instant(flash: FlashTiming, trigger: Int) -> Bool {
   trigger + flash.delay.most <= 0 and 0 < trigger + flash.delay.least + flash.duration

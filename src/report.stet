@@ -95,15 +95,29 @@ pub fn triggers(rig: Rig, plan: Plan) -> Text {
     + if left_out.is_empty() { "" } else { "\n{left_out}" }
 }
 
+fn spare_names(rig: Rig, spares: [Size]) -> Text {
+  if spares.is_empty() { "-" } else { spares.map(i => rig.flashes[i].name).join(",") }
+}
+
 pub fn timetable(rig: Rig, survey: Survey, jumps: [Jump], slots: [Slot]) -> Text {
   if jumps.is_empty() { return "" }
 
-  var rows: List<List<Text>> = [["jump", "name", "due", "caught", "waits for"]]
+  has_spares = rig.flashes.any(flash => flash.spare_for is not none)
+  var heading: List<Text> = ["jump", "name", "due", "caught"]
+  if has_spares { heading.push("spares") }
+  heading.push("waits for")
+
+  var rows: List<List<Text>> = [heading]
   for i, jump in jumps {
     caught = slots[i].instant - survey.ended
     var row: List<Text> = ["{i + 1}", jump.name, seconds(jump.due), seconds(caught)]
+    if has_spares { row.push(spare_names(rig, slots[i].spares)) }
     match slots[i].held_by {
-      some(:flash(index)) => row.push("flash {rig.flashes[index].name}")
+      some(:flash(index)) => {
+        flash = rig.flashes[index]
+        kind = if flash.spare_for is none { "flash" } else { "spare" }
+        row.push("{kind} {flash.name}")
+      }
       some(:camera(index)) => row.push("camera {rig.cameras[index].name}")
       none => {}
     }

@@ -140,6 +140,28 @@ test "a jump that waits names the very device that it waits for" {
     """
 }
 
+test "a booth with spares lists those that fire, and a jump can wait for one" {
+  jumps = [("ann", 1), ("bo", 2), ("cy", 3)].map(((name, due)) => Jump { name, due })
+  slots = [
+    Slot { instant: 7_000_009 },
+    Slot { instant: 8_000_008, held_by: :flash(5), spares: [4, 5] },
+    Slot { instant: 9_000_008, held_by: :flash(2), spares: [5] },
+  ]
+
+  expect timetable(rig_with_spares(), survey(), jumps, slots) == """
+
+    Jumps in s, counted from the end of the tests
+
+    jump  name       due    caught  spares        waits for
+       1  ann   0.000001  0.000001  -
+       2  bo    0.000002  1.000000  fill-2,key-2  spare key-2
+       3  cy    0.000003  2.000000  key-2         flash fill
+
+    """
+
+  expect timetable(rig_with_spares(), survey(), jumps[..1], slots[..1]).contains("spares  waits")
+}
+
 expect timetable(rig(), survey(), [], []) == ""
 
 test "a shot says how far apart its frames were" {

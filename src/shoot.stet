@@ -2,7 +2,7 @@
 import ./hardware { Rig, Side, Span, Sweep }
 import ./measure { Survey }
 import ./plan { Plan }
-import ./schedule
+import ./schedule { Slot }
 
 // What really happened to one camera: when its rows were open, and when its flash was alight.
 pub data Frame { camera: Size, sweep: Sweep, light: Span }
@@ -17,42 +17,85 @@ pub spec fn Frame.has_no_dark_band(self) -> Bool {
   }
 }
 
-// Whether the frame came from its camera and that camera's own flash, at their planned triggers,
-// and was as the firing's `light` and `open` said.
-pub spec fn Frame.keeps_promises(self, rig: Rig, plan: Plan, instant: Int) -> Bool {
+// Whether the frame came from its camera, and from whichever of that camera's flash and its spares
+// fired, at their planned triggers, and was as that firing's `light` and `open` said.
+pub spec fn Frame.keeps_promises(self, rig: Rig, survey: Survey, plan: Plan, slot: Slot) -> Bool {
+  instant = slot.instant
   rig.cameras.get(@camera) is some(camera)
     and plan.roles.get(@camera) is some(:triggered_at(trigger))
     and camera.can_give(@sweep, instant + trigger)
-    and rig.flashes.get(camera.flash) is some(flash)
-    and plan.firings.get(camera.flash) is some(some(firing))
-    and flash.can_give(@light, instant + firing.trigger)
-    and instant + firing.light.start <= @light.start
-    and @light.end <= instant + firing.light.end
-    and @sweep.top_opens + @sweep.readout <= instant + firing.open.start
-    and instant + firing.open.end <= @sweep.top_opens + @sweep.exposure
-}
-
-spec fn are_flashes_charged(rig: Rig, plan: Plan, instant: Int) -> Bool {
-  plan.firings.size == rig.flashes.size and every i, planned in plan.firings {
-    if planned is some(firing) { instant + firing.trigger >= rig.true_charged_at()[i] }
-  }
-}
-
-// Whether each device will really be ready for its trigger, whatever the measurements say.
-pub spec fn is_rig_ready(rig: Rig, plan: Plan, instant: Int) -> Bool {
-  are_flashes_charged(rig, plan, instant)
-    and plan.roles.size == rig.cameras.size
-    and every i, role in plan.roles {
-      if role is :triggered_at(trigger) { instant + trigger >= rig.true_idle_at()[i] }
+    and any i, flash in rig.flashes {
+      survey.flash_of(i) == camera.flash
+        and slot.fires(survey, plan, i)
+        and plan.firings.get(i) is some(some(firing))
+        and flash.can_give(@light, instant + firing.trigger)
+        and instant + firing.light.start <= @light.start
+        and @light.end <= instant + firing.light.end
+        and @sweep.top_opens + @sweep.readout <= instant + firing.open.start
+        and instant + firing.open.end <= @sweep.top_opens + @sweep.exposure
     }
 }
 
-spec fn starts_after(time: Int, plan: Plan, instant: Int) -> Bool {
-  every planned in plan.firings {
-    if planned is some(firing) { instant + firing.trigger >= time }
+spec fn are_flashes_charged(rig: Rig, survey: Survey, plan: Plan, slot: Slot) -> Bool {
+  plan.firings.size == rig.flashes.size and every i, planned in plan.firings {
+    if planned is some(firing) and slot.fires(survey, plan, i) {
+      slot.instant + firing.trigger >= rig.true_charged_at()[i]
+    }
   }
-    and every role in plan.roles {
-      if role is :triggered_at(trigger) { instant + trigger >= time }
+}
+
+// Whether each device that the jump uses will really be ready for its trigger, whatever the
+// measurements say.
+pub spec fn is_rig_ready(rig: Rig, survey: Survey, plan: Plan, slot: Slot) -> Bool {
+  are_flashes_charged(rig, survey, plan, slot)
+    and plan.roles.size == rig.cameras.size
+    and every i, role in plan.roles {
+      if role is :triggered_at(trigger) { slot.instant + trigger >= rig.true_idle_at()[i] }
+    }
+}
+
+// Whether each flash and camera was left as the measurements say by the tests and the earlier
+// jumps.
+pub spec fn is_in_step(rig: Rig, survey: Survey, plan: Plan, earlier: [Slot]) -> Bool {
+  survey.is_true_of(rig.flashes, rig.cameras)
+    and plan.is_safe_for(survey)
+    and every i, flash in survey.flashes {
+      charged_at = rig.true_charged_at()[i]
+      if schedule.last_firing(survey, plan, earlier, i) is some(before)
+          and plan.firings[i] is some(firing) {
+        lit = charged_at - flash.recharge - flash.duration
+        flash.delay.least <= lit - (before + firing.trigger) <= flash.delay.most
+          and charged_at >= flash.charged_at
+      } else {
+        charged_at == flash.charged_at
+      }
+    }
+    and every i, camera in survey.cameras {
+      if schedule.last_jump(earlier) is some(before) and plan.roles[i] is :triggered_at(trigger) {
+        bottom_opened = rig.true_idle_at()[i] - camera.exposure
+        camera.bottom.least <= bottom_opened - (before + trigger) <= camera.bottom.most
+      } else {
+        rig.true_idle_at()[i] <= survey.ended
+      }
+    }
+}
+
+// Whether every camera, and every flash or one of its spares, would be triggered after the tests
+// are over, and at least `margin` after it's really ready.
+pub spec fn could_shoot(rig: Rig, survey: Survey, plan: Plan, instant: Int, margin: Int) -> Bool {
+  every used in 0..survey.flashes.size {
+    if plan.can_use(used) {
+      any i, charged_at in rig.true_charged_at() {
+        survey.flash_of(i) == survey.flash_of(used)
+          and plan.firings.get(i) is some(some(firing))
+          and instant + firing.trigger >= max(charged_at + margin, survey.ended)
+      }
+    }
+  }
+    and every i, idle_at in rig.true_idle_at() {
+      if plan.roles.get(i) is some(:triggered_at(trigger)) {
+        instant + trigger >= max(idle_at + margin, survey.ended)
+      }
     }
 }
 
@@ -70,70 +113,83 @@ spec fn is_exact_within(survey: Survey, plan: Plan, doubt: Int) -> Bool {
 pub proof fn first_jump_waits_for_the_rig(rig: Rig, survey: Survey, plan: Plan, instant: Int) {
   require survey.is_true_of(rig.flashes, rig.cameras), survey.is_up_to_date_with(rig)
   require plan.is_safe_for(survey)
-  claim schedule.is_ready(survey, plan, none, instant)
-    == (is_rig_ready(rig, plan, instant) and starts_after(survey.ended, plan, instant))
+  claim schedule.is_ready(survey, plan, [], instant) == could_shoot(rig, survey, plan, instant, 0)
 }
 
-fn fire_flashes(edit rig: Rig, plan: Plan, instant: Int) -> List<Span?> {
-  proved require are_flashes_charged(rig, plan, instant)
-  claim result.size == plan.firings.size
-  claim every i, planned in plan.firings {
-    if planned is some(firing) {
-      result[i] is some(light)
-        and rig.flashes[i].can_give(light, instant + firing.trigger)
-        and rig.true_charged_at()[i] == light.end + rig.flashes[i].recharge
-    }
+// The schedule can be trusted with the next jump.
+pub proof fn the_rig_is_ready_in_time(
+  rig: Rig,
+  survey: Survey,
+  plan: Plan,
+  earlier: [Slot],
+  slot: Slot,
+) {
+  require is_in_step(rig, survey, plan, earlier)
+  require schedule.is_ready(survey, plan, earlier, slot.instant),
+    slot.takes_turns(survey, plan, earlier)
+  claim is_rig_ready(rig, survey, plan, slot)
+}
+
+// Nor is it too careful: once the rig is really ready, the next jump waits no longer than the
+// largest doubt about a device that it could use.
+pub proof fn a_jump_waits_only_for_doubt(
+  rig: Rig,
+  survey: Survey,
+  plan: Plan,
+  earlier: [Slot],
+  instant: Int,
+  doubt: Int,
+) {
+  require is_in_step(rig, survey, plan, earlier), is_exact_within(survey, plan, doubt)
+  require could_shoot(rig, survey, plan, instant, doubt)
+  claim schedule.is_ready(survey, plan, earlier, instant)
+}
+
+// Returns the light that each flash's cameras get, from the flash or from its spare.
+fn fire_flashes(edit rig: Rig, plan: Plan, slot: Slot) -> List<Span?> {
+  var lights: List<Span?> = List.filled(plan.firings.size, none)
+  for spare in slot.spares {
+    flash = rig.flashes[spare].spare_for else panic("only a spare stands in for a flash")
+    firing = plan.firings[spare] else panic("a spare that fires has a trigger")
+    lights[flash] = rig.fire(spare, slot.instant + firing.trigger)
   }
 
-  var lights = List<Span?>()
   for i, planned in plan.firings {
-    lights.push(
-      if planned is some(firing) and rig.flashes[i].spare_for is none {
-        rig.fire(i, instant + firing.trigger)
-      } else {
-        none
-      }
-    )
+    if planned is some(firing) and rig.flashes[i].spare_for is none and lights[i] is none {
+      lights[i] = rig.fire(i, slot.instant + firing.trigger)
+    }
   }
 
   lights
 }
 
 // Returns a frame from each camera that isn't left out, in order around the ring.
-pub fn jump(edit rig: Rig, survey: ProofOnly<Survey>, plan: Plan, instant: Int) -> List<Frame> {
+pub fn jump(edit rig: Rig, survey: ProofOnly<Survey>, plan: Plan, slot: Slot) -> List<Frame> {
   proved require survey.is_true_of(rig.flashes, rig.cameras) and plan.is_safe_for(survey)
-  proved require is_rig_ready(rig, plan, instant)
+  proved require slot.is_valid_for(survey, plan) and is_rig_ready(rig, survey, plan, slot)
   claim every frame in result { frame.has_no_dark_band() }
-  claim every frame in result { frame.light.start <= instant < frame.light.end }
-  claim every frame in result { frame.keeps_promises(rig, plan, instant) }
+  claim every frame in result { frame.light.start <= slot.instant < frame.light.end }
+  claim every frame in result { frame.keeps_promises(rig, survey, plan, slot) }
   claim every i in 1..result.size { result[i - 1].camera < result[i].camera }
   claim every i, role in plan.roles {
     (role is :triggered_at(_)) == any frame in result { frame.camera == i }
   }
 
-  // A flash is only fired for a camera that gives a frame.
+  // A flash or spare is only fired in its turn, and for a camera that gives a frame.
   claim before Rig.fire(_, flash, _) {
-    any i, camera in (old rig).cameras {
-      camera.flash == flash and plan.roles[i] is :triggered_at(_)
+    slot.fires(survey, plan, flash) and any i, camera in (old rig).cameras {
+      camera.flash == survey.flash_of(flash) and plan.roles[i] is :triggered_at(_)
     }
   }
 
-  // The schedule can be trusted with the next jump.
-  claim every next: Int {
-    if schedule.is_ready(survey, plan, instant, next) { is_rig_ready(rig, plan, next) }
-  }
-
-  // Nor is it too careful: once the rig is really ready, the next jump waits no longer than the
-  // largest doubt about a device that it uses.
-  claim every next: Int, doubt: Int {
-    if is_exact_within(survey, plan, doubt)
-        and schedule.is_ready(survey, plan, none, next)
-        and is_rig_ready(rig, plan, next - doubt) {
-      schedule.is_ready(survey, plan, instant, next)
+  claim every earlier: [Slot] {
+    if is_in_step(old rig, survey, plan, earlier) {
+      is_in_step(rig, survey, plan, earlier + [slot])
     }
   }
 
-  lights = fire_flashes(edit rig, plan, instant)
+  instant = slot.instant
+  lights = fire_flashes(edit rig, plan, slot)
   var frames = List<Frame>()
   for camera, role in plan.roles {
     // The cameras that are still to come are free in time for their triggers.

@@ -13,13 +13,16 @@ fn check_session(flashes: [Flash], cameras: [Camera], tests: Int, seed: Int) -> 
   triggers = plan.make(survey)
   kept = List.filled_by(cameras.size, i => i).filter(i => triggers.roles[i] is :triggered_at(_))
   for slot in schedule.make(survey, triggers, [0, 0, 0]) {
-    frames = jump(edit rig, proof_only(survey), triggers, slot.instant)
+    frames = jump(edit rig, proof_only(survey), triggers, slot)
     expect frames.map(frame => frame.camera) == kept
     for frame in frames {
       expect frame.light.start <= slot.instant < frame.light.end
       for row in 0..7 { expect frame.sweep.row_span(row, 7).covers(frame.light) }
 
-      firing = triggers.firings[cameras[frame.camera].flash] else panic("its flash fired")
+      own = cameras[frame.camera].flash
+      fired = slot.spares.first_where(spare => flashes[spare].spare_for == own) else own
+      expect frame.light.length() == flashes[fired].duration
+      firing = triggers.firings[fired] else panic("its flash fired")
       expect around(slot.instant, firing.light).covers(frame.light)
       for row in 0..7 {
         expect frame.sweep.row_span(row, 7).covers(around(slot.instant, firing.open))
@@ -40,6 +43,22 @@ test "every row catches the whole flash, in rigs that barely fit" (
   seed: Int,
 ) {
   flashes = flash_sizes.map(n => Flash("f", n[0], n[1] / 2, n[2] + 1, n[3] * 9))
+  cameras = camera_sizes.map(n => Camera("c", 0, n[0] % 2, n[1] * 9, n[2], n[3], n[4] * 4 + 1))
+  _ = check_session(flashes, cameras, Int(tests) + 1, seed)
+}
+
+test "every row catches the whole of a spare's light, in rigs that barely fit" (
+  flash_sizes: [[Tiny; 4]; 2],
+  spare_sizes: List<[Tiny; 5]>,
+  camera_sizes: List<[Tiny; 5]>,
+  tests: u8,
+  seed: Int,
+) {
+  var flashes = flash_sizes.map(n => Flash("f", n[0], n[1] / 2, n[2] + 1, n[3] * 90))
+  for n in spare_sizes {
+    flashes.push(Flash("s", n[0] * 20, n[1], n[2] * 2 + 1, n[3] * 30, spare_for: n[4] % 2))
+  }
+
   cameras = camera_sizes.map(n => Camera("c", 0, n[0] % 2, n[1] * 9, n[2], n[3], n[4] * 4 + 1))
   _ = check_session(flashes, cameras, Int(tests) + 1, seed)
 }
