@@ -1,5 +1,6 @@
 // These tests run the real main on a simulated machine.
 import server/scenarios { CommandResult, read_file_bytes, run_command }
+import ./colors
 import ./gif_reader
 import ./units
 
@@ -807,6 +808,60 @@ test "naming a spare as a flash, or sharing its name, exits with 2 and gives the
   })
 }
 
+// The sample, with these spares after its flashes and with jumps at these tenths of a second.
+fn wedding_with(spares: [(Few, [Few; 4])], tenths: [u8]) -> Text {
+  var text = ""
+  for line in wedding().lines() {
+    if line.starts_with("jump") { continue }
+    text.add("{line}\n")
+    if not line.starts_with("flash") { continue }
+    flash = line.words().list()[1]
+    for i, (choice, n) in spares {
+      if ["north", "east", "south", "west"][choice % 4] != flash { continue }
+      text.add("spare extra-{i} for={flash} delay={n[0] * n[0] * 5}ms jitter={n[1] * 40}us ")
+      text.add("duration={100 + n[2] * 300}us recharge={n[3]}s\n")
+    }
+  }
+
+  for tenth in tenths { text.add("jump guest at={100 * Int(tenth)}ms\n") }
+  text
+}
+
+// The words of each line about the devices, apart from the spares and the time that the tests took.
+fn device_rows(printed: Str) -> List<Text> {
+  lines = printed.cut_text("\nJumps in s").0.lines()
+  lines[1..]
+    .filter(line => not line.contains("extra-"))
+    .map(line => line.words().list().join(" "))
+    .filter(row => not row.is_empty())
+}
+
+fn caught_times(printed: Str) -> List<Int> {
+  printed.lines().filter(line => line.contains("  guest ")).map(line => {
+    units.parse_time("{line.words().list()[3]}s") else panic("a jump's row has its time")
+  })
+}
+
+test "spares change no camera's or flash's lines, and make no jump later" (
+  spares: List<(Few, [Few; 4])>,
+  tenths: List<u8>,
+  more_tests: u8,
+  seed: Int,
+) with scenarios {
+  options = "--tests {20 + Int(more_tests)} --seed {seed}"
+  with_booth(wedding_with(spares, tenths), () => {
+    scenarios.write_file("plain", wedding_with([], tenths))
+    found = run_command("booth {options}")
+    plain = run_command("plain {options}")
+    expect found.exit_code == 0 and plain.exit_code == 0
+    expect device_rows(found.stdout) == device_rows(plain.stdout)
+
+    (caught, without) = (caught_times(found.stdout), caught_times(plain.stdout))
+    expect caught.size == tenths.size and without.size == tenths.size
+    for i, time in caught { expect time <= without[i] }
+  })
+}
+
 fn saved(path: Str) -> gif_reader.Pictures {
   gif_reader.decode(read_file_bytes(path) else panic("{path} wasn't saved"))
 }
@@ -824,6 +879,20 @@ test "--out saves both pictures of each jump, and a left-out camera changes no o
     expect run_command("mended --out c --width 8 --height 10").exit_code == 0
     three = saved("c/2-bo-orbit.gif").pixels
     expect Set.of(three).size == 3 and two == [three[0], three[2]]
+  })
+}
+
+test "a frame that's lit by a spare has no dark band, and shows the same instant" with scenarios {
+  spare = "\nspare two for=key delay=9ms jitter=0us duration=3ms recharge=1s"
+  with_booth(steady_booth + spare, () => {
+    expect run_command("booth --out a --width 8 --height 10").stdout.contains("6.000000  two\n")
+    scenarios.write_file("plain", steady_booth)
+    expect run_command("plain --out b --width 8 --height 10").exit_code == 0
+
+    // Both lights have the same middle.
+    frames = saved("a/2-bo-orbit.gif").pixels
+    expect frames == saved("b/2-bo-orbit.gif").pixels
+    expect frames.all(frame => not frame.has(colors.black))
   })
 }
 
