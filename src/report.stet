@@ -96,7 +96,7 @@ pub fn triggers(rig: Rig, plan: Plan) -> Text {
 }
 
 fn spare_names(rig: Rig, spares: [Size]) -> Text {
-  if spares.is_empty() { "-" } else { spares.map(i => rig.flashes[i].name).join(",") }
+  if spares.is_empty() { "-" } else { spares.sorted().map(i => rig.flashes[i].name).join(",") }
 }
 
 pub fn timetable(rig: Rig, survey: Survey, jumps: [Jump], slots: [Slot]) -> Text {

@@ -144,7 +144,7 @@ test "a booth with spares lists those that fire, and a jump can wait for one" {
   jumps = [("ann", 1), ("bo", 2), ("cy", 3)].map(((name, due)) => Jump { name, due })
   slots = [
     Slot { instant: 7_000_009 },
-    Slot { instant: 8_000_008, held_by: :flash(5), spares: [4, 5] },
+    Slot { instant: 8_000_008, held_by: :flash(5), spares: [5, 4] },
     Slot { instant: 9_000_008, held_by: :flash(2), spares: [5] },
   ]
 

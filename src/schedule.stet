@@ -8,7 +8,7 @@ import ./plan { Plan }
 pub type Device = flash(Size) | camera(Size)
 
 // If the jump has to wait, `held_by` is the device that's ready last, of those that it uses.
-// `spares` are those that fire in place of their flashes, in the survey's order.
+// `spares` are those that fire in place of their flashes, in the order of those flashes.
 pub data Slot { instant: Int, held_by: Device? = none, spares: List<Size> = [] }
 
 // Whether this flash or spare fires in the jump.
@@ -21,12 +21,12 @@ pub spec fn Slot.fires(self, survey: Survey, plan: Plan, i: Int) -> Bool {
     }
 }
 
-// Whether `spares` has only spares that can be used, in order, and no two for one flash.
+// Whether `spares` has only spares that can be used, and no two for one flash.
 pub spec fn Slot.is_valid_for(self, survey: Survey, plan: Plan) -> Bool {
   every at, spare in @spares {
-    plan.can_use(spare) and survey.flash_of(spare) != spare and every before in 0..at {
-      @spares[before] < spare and survey.flash_of(@spares[before]) != survey.flash_of(spare)
-    }
+    plan.can_use(spare)
+      and survey.flash_of(spare) != spare
+      and every before in 0..at { survey.flash_of(@spares[before]) < survey.flash_of(spare) }
   }
 }
 
@@ -151,31 +151,23 @@ pub spec fn Slot.takes_turns(self, survey: Survey, plan: Plan, earlier: [Slot]) 
   }
 }
 
-// The first instant that a flash or spare can light, or none if it's unused.
-fn ready_from(survey: Survey, plan: Plan, i: Size, last_fired: Int?) -> Int? {
-  firing = try plan.firings[i]
+// For each flash, those of it and its spares that can be used, in the survey's order.
+fn teams_of(survey: Survey, plan: Plan) -> List<List<Size>> {
+  var teams = List.filled(survey.flashes.size, List<Size>())
+  for i, flash in survey.flashes {
+    if plan.firings[i] is not none { teams[flash.spare_for else i].push(i) }
+  }
+
+  teams
+}
+
+// The first instant that a flash or spare can light. One that's unused never can.
+fn ready_from(survey: Survey, plan: Plan, i: Size, last_fired: Int?) -> Int {
+  firing = plan.firings[i] else return Int.max_value()
   flash = survey.flashes[i]
   after_tests = max(flash.charged_at, survey.ended) - firing.trigger
   before = last_fired else return after_tests
   max(after_tests, before + flash.delay.most + flash.duration + flash.recharge)
-}
-
-// A flash or spare, and when it can light a jump.
-data Turn { flash: Size, instant: Int }
-
-// For each flash in use, whichever of it and its spares can light a jump soonest, from `start` on.
-// A tie goes to the first of them.
-fn next_turns(survey: Survey, ready_at: [Int?], start: Int) -> List<Turn?> {
-  var turns: List<Turn?> = List.filled(survey.flashes.size, none)
-  for i, flash in survey.flashes {
-    ready = ready_at[i] else continue
-    instant = max(ready, start)
-    edit turn = turns[flash.spare_for else i]
-    if turn is some(best) and best.instant <= instant { continue }
-    turn = Turn { flash: i, instant }
-  }
-
-  turns
 }
 
 fn Slot.wait_for(edit self, device: Device, instant: Int) {
@@ -186,10 +178,18 @@ fn Slot.wait_for(edit self, device: Device, instant: Int) {
 }
 
 // Times a jump, without choosing its spares.
-fn next_slot(survey: Survey, plan: Plan, previous: Int?, ready_at: [Int?], due: Int) -> Slot {
+fn next_slot(
+  survey: Survey,
+  plan: Plan,
+  teams: [List<Size>],
+  ready_at: [Int],
+  previous: Int?,
+  due: Int,
+) -> Slot {
   var slot = Slot { instant: due }
-  for next in next_turns(survey, ready_at, due) {
-    if next is some(turn) { slot.wait_for(:flash(turn.flash), turn.instant) }
+  for team in teams {
+    soonest = team.min_by(i => ready_at[i]) else continue
+    slot.wait_for(:flash(soonest), ready_at[soonest])
   }
 
   for i, camera in survey.cameras {
@@ -203,14 +203,20 @@ fn next_slot(survey: Survey, plan: Plan, previous: Int?, ready_at: [Int?], due: 
   slot
 }
 
-// Chooses what fires at this instant and starts it recharging. Returns the spares that were chosen.
-fn take_turns(survey: Survey, plan: Plan, edit ready_at: [Int?], instant: Int) -> List<Size> {
-  turns = next_turns(survey, ready_at, instant)
+// Chooses the first of each team that's ready, and starts it recharging. Returns the spares among
+// them.
+fn take_turns(
+  survey: Survey,
+  plan: Plan,
+  teams: [List<Size>],
+  edit ready_at: [Int],
+  instant: Int,
+) -> List<Size> {
   var spares = List<Size>()
-  for i, flash in survey.flashes {
-    if turns[flash.spare_for else i]?.flash != i { continue }
-    ready_at[i] = ready_from(survey, plan, i, instant)
-    if flash.spare_for is not none { spares.push(i) }
+  for flash, team in teams {
+    fired = team.first_where(i => ready_at[i] <= instant) else continue
+    ready_at[fired] = ready_from(survey, plan, fired, instant)
+    if fired != flash { spares.push(fired) }
   }
 
   spares
@@ -231,11 +237,12 @@ pub fn make(survey: Survey, plan: Plan, dues: [Int]) -> List<Slot> {
       and if slot.held_by is some(device) { slot.is_held_by(survey, plan, result[..i], device) }
   }
 
+  teams = teams_of(survey, plan)
   var slots = List<Slot>()
   var ready_at = List.filled_by(survey.flashes.size, i => ready_from(survey, plan, i, none))
   for due in dues {
-    var slot = next_slot(survey, plan, slots.last()?.instant, ready_at, survey.ended + due)
-    slot.spares = take_turns(survey, plan, edit ready_at, slot.instant)
+    var slot = next_slot(survey, plan, teams, ready_at, slots.last()?.instant, survey.ended + due)
+    slot.spares = take_turns(survey, plan, teams, edit ready_at, slot.instant)
     slots.push(slot)
   }
 

@@ -138,7 +138,6 @@ fn Model.jump(edit self, due: Int) -> Slot {
   }
 
   @last_jump = slot.instant
-  slot.spares.sort()
   slot
 }
 
