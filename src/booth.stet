@@ -42,6 +42,16 @@ pub spec fn is_camera_of(line: [u8], camera: Camera, flashes: [Flash]) -> Bool {
     and has_setting(words[2..], "flash", flashes[camera.flash].name)
 }
 
+// Whether each spare is for an earlier flash, and neither a spare nor a camera names a spare.
+pub spec fn Booth.names_only_flashes(self) -> Bool {
+  every i, spare in @flashes {
+    if spare.spare_for is some(flash) { flash < i and @flashes[flash].spare_for is none }
+  }
+    and every camera in @cameras {
+      camera.flash < @flashes.size and @flashes[camera.flash].spare_for is none
+    }
+}
+
 // A line's settings, which are removed as they're read, so that any left over are unknown.
 type Settings { line_number: Int, unread: Map<Text, Text> }
 
@@ -135,6 +145,7 @@ fn read_jump(name: Str, edit settings: Settings) -> Jump {
 
 // Returns everything in the file's order.
 fn read_lines(lines: [Str]) -> Booth fails Mistake {
+  claim if succeeds { result.names_only_flashes() }
   claim if succeeds {
     listed = lines.filter(line => is_camera_line(line))
     result.cameras.size == listed.size
@@ -146,6 +157,7 @@ fn read_lines(lines: [Str]) -> Booth fails Mistake {
   for index, line in lines {
     spec listed = lines[..index].filter(done => is_camera_line(done))
 
+    invariant booth.names_only_flashes()
     invariant booth.cameras.size == listed.size
     invariant every i, done in listed { is_camera_of(done, booth.cameras[i], booth.flashes) }
     invariant every flash_name, i in flash_indexes {
@@ -194,6 +206,7 @@ fn read_lines(lines: [Str]) -> Booth fails Mistake {
 }
 
 pub fn parse(text: Str) -> Booth fails Mistake {
+  claim if succeeds { result.names_only_flashes() }
   claim if succeeds {
     every i in 1..result.cameras.size { result.cameras[i - 1].angle <= result.cameras[i].angle }
   }

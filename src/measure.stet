@@ -45,6 +45,16 @@ pub spec fn Survey.flash_of(self, i: Int) -> Int {
   if @flashes.get(i) is some(flash) and flash.spare_for is some(other) { other } else { i }
 }
 
+// Whether each spare is for an earlier flash, and neither a spare nor a camera names a spare.
+pub spec fn Survey.names_only_flashes(self) -> Bool {
+  every i, spare in @flashes {
+    if spare.spare_for is some(flash) { flash < i and @flashes[flash].spare_for is none }
+  }
+    and every camera in @cameras {
+      camera.flash < @flashes.size and @flashes[camera.flash].spare_for is none
+    }
+}
+
 // Closes in on a delay, which is from `least` to `most` before any jitter is added.
 type Gauge { least: Int = 0, most: Int = 2 * max_device_time, jitter: DeviceTime }
 

@@ -106,6 +106,15 @@ fn role_of(camera: CameraTiming, flash: FlashTiming) -> Role {
 
 // The nearest trigger to a flash's own at which the spare fits.
 fn spare_firing(spare: FlashTiming, open: Span) -> Firing? {
+  claim if result is some(firing) {
+    is_nearest_fit(spare, firing.trigger, open)
+      and firing.light.start == firing.trigger + spare.delay.least
+      and firing.light.end == firing.trigger + spare.delay.most + spare.duration
+      and firing.open == open
+  } else {
+    every trigger: Int { not spare_fits(spare, trigger, open) }
+  }
+
   light = possible_light(spare, 0)
   earliest = max(open.start - light.start, 1 - spare.delay.least - spare.duration)
   latest = min(open.end - light.end, -spare.delay.most)
@@ -117,8 +126,23 @@ fn spare_firing(spare: FlashTiming, open: Span) -> Firing? {
 
 // For each flash, the first of its kept cameras whose window is the shortest.
 fn tightest_cameras(survey: Survey, roles: [Role]) -> List<Size?> {
+  claim result.size == survey.flashes.size
+  claim every flash, found in result {
+    if found is some(index) { is_tightest(survey.cameras, roles, flash, index) }
+  }
+
   var tightest: List<Size?> = List.filled(survey.flashes.size, none)
   for i, camera in survey.cameras {
+    invariant every flash, found in tightest {
+      if found is some(index) { is_tightest(survey.cameras[..i], roles, flash, index) }
+    }
+
+    invariant every j in 0..i {
+      if roles.get(j) is some(:triggered_at(_)) {
+        tightest.get(survey.cameras[j].flash) is some(some(_))
+      }
+    }
+
     if roles[i] is :left_out(_, _) { continue }
     if tightest[camera.flash] is some(other)
         and sure_window(survey.cameras[other], 0).length() <= sure_window(camera, 0).length() {
@@ -178,11 +202,64 @@ pub spec fn first_closing(camera: CameraTiming, trigger: Int) -> Int {
   trigger + min(camera.top.least, camera.bottom.least) + camera.exposure
 }
 
+// Whether the spare is sure to be alight at the instant, with all of its light within `open`.
+pub spec fn spare_fits(spare: FlashTiming, trigger: Int, open: Span) -> Bool {
+  lights_the_instant(spare, trigger)
+    and open.start <= trigger + spare.delay.least
+    and trigger + spare.delay.most + spare.duration <= open.end
+}
+
+// Whether the spare fits at this trigger, and at none that's nearer to the one it would get as a
+// flash.
+pub spec fn is_nearest_fit(spare: FlashTiming, trigger: Int, open: Span) -> Bool {
+  own = -spare.delay.most - (spare.duration - 1 - (spare.delay.most - spare.delay.least)) / 2
+  spare_fits(spare, trigger, open) and every other: Int {
+    if spare_fits(spare, other, open) { (trigger - own).abs() <= (other - own).abs() }
+  }
+}
+
+pub spec fn open_time(camera: CameraTiming) -> Int {
+  first_closing(camera, 0) - last_opening(camera, 0)
+}
+
+// Whether this is the first of the flash's kept cameras whose rows are all open for the least time.
+pub spec fn is_tightest(cameras: [CameraTiming], roles: [Role], flash: Int, index: Int) -> Bool {
+  cameras.get(index) is some(tightest)
+    and tightest.flash == flash
+    and roles.get(index) is some(:triggered_at(_))
+    and every i, camera in cameras {
+      if camera.flash == flash and roles.get(i) is some(:triggered_at(_)) {
+        open_time(tightest) < open_time(camera)
+          or (open_time(tightest) == open_time(camera) and index <= i)
+      }
+    }
+}
+
+// Whether the reason is the right one, and its camera and figures are the measured ones.
+pub spec fn SpareReason.is_true_of(
+  self,
+  spare: FlashTiming,
+  cameras: [CameraTiming],
+  roles: [Role],
+) -> Bool {
+  light_doubt = spare.delay.most - spare.delay.least
+  match self {
+    :unsteady => light_doubt >= spare.duration
+    :short_window(camera, has, needs) => light_doubt < spare.duration
+      and spare.spare_for is some(flash)
+      and is_tightest(cameras, roles, flash, camera)
+      and has == open_time(cameras[camera])
+      and needs == spare.duration + light_doubt
+  }
+}
+
 // Each camera that's triggered has a flash that lights the instant, and catches all of its light.
 // Each flash that fires has such a camera, and its firing's `light` and `open` can be relied on.
+// Each spare that can be used is for such a flash, and fits within its `open`.
 pub spec fn Plan.is_safe_for(self, survey: Survey) -> Bool {
   @roles.size == survey.cameras.size
     and @firings.size == survey.flashes.size
+    and survey.names_only_flashes()
     and every i, camera in survey.cameras {
       if @roles[i] is :triggered_at(trigger) {
         camera.flash < @firings.size
@@ -198,40 +275,19 @@ pub spec fn Plan.is_safe_for(self, survey: Survey) -> Bool {
         firing.light.start == firing.trigger + flash.delay.least
           and firing.light.end == firing.trigger + flash.delay.most + flash.duration
           and any j, camera in survey.cameras {
-            camera.flash == i and @roles[j] is :triggered_at(_)
+            camera.flash == survey.flash_of(i) and @roles[j] is :triggered_at(_)
+          }
+          and if flash.spare_for is some(other) {
+            @firings[other] is some(usual)
+              and firing.open == usual.open
+              and spare_fits(flash, firing.trigger, usual.open)
           }
       }
     }
 }
 
-pub fn make(survey: Survey) -> Plan {
-  claim result.is_safe_for(survey)
-  claim every i, camera in survey.cameras {
-    if result.roles[i] is :left_out(reason, advice) {
-      flash = survey.flashes[camera.flash]
-      cannot_fit(camera, flash)
-        and reason.is_true_of(camera, flash)
-        and advice.is_true_of(camera, flash)
-    }
-  }
-
-  // `open` is all of the time that's sure: one of the flash's cameras sets each of its ends.
-  claim every flash, planned in result.firings {
-    if planned is some(firing) {
-      any i, camera in survey.cameras {
-        camera.flash == flash
-          and result.roles[i] is :triggered_at(trigger)
-          and firing.open.start == last_opening(camera, trigger)
-      }
-        and any i, camera in survey.cameras {
-          camera.flash == flash
-            and result.roles[i] is :triggered_at(trigger)
-            and firing.open.end == first_closing(camera, trigger)
-        }
-    }
-  }
-
-  roles = survey.cameras.map(camera => role_of(camera, survey.flashes[camera.flash]))
+// Gives a firing to each flash that has a kept camera.
+fn flash_firings(survey: Survey, roles: [Role]) -> List<Firing?> {
   var firings: List<Firing?> = List.filled(survey.flashes.size, none)
   for i, camera in survey.cameras {
     :triggered_at(camera_trigger) = roles[i] else continue
@@ -247,6 +303,54 @@ pub fn make(survey: Survey) -> Plan {
     firings[camera.flash] = Firing { trigger, light: possible_light(flash, trigger), open }
   }
 
+  firings
+}
+
+pub fn make(survey: Survey) -> Plan {
+  proved require survey.names_only_flashes()
+  claim result.is_safe_for(survey)
+  claim every i, camera in survey.cameras {
+    if result.roles[i] is :left_out(reason, advice) {
+      flash = survey.flashes[camera.flash]
+      cannot_fit(camera, flash)
+        and reason.is_true_of(camera, flash)
+        and advice.is_true_of(camera, flash)
+    }
+  }
+
+  // `open` is all of the time that's sure: one of the flash's cameras sets each of its ends.
+  claim every flash, planned in result.firings {
+    if planned is some(firing) {
+      any i, camera in survey.cameras {
+        camera.flash == survey.flash_of(flash)
+          and result.roles[i] is :triggered_at(trigger)
+          and firing.open.start == last_opening(camera, trigger)
+      }
+        and any i, camera in survey.cameras {
+          camera.flash == survey.flash_of(flash)
+            and result.roles[i] is :triggered_at(trigger)
+            and firing.open.end == first_closing(camera, trigger)
+        }
+    }
+  }
+
+  // A spare of a flash that fires gets the nearest trigger that fits, or the reason why none does.
+  claim result.spare_reasons.size == survey.flashes.size and every i, spare in survey.flashes {
+    if spare.spare_for is some(flash) and result.firings[flash] is some(usual) {
+      if result.firings[i] is some(firing) {
+        is_nearest_fit(spare, firing.trigger, usual.open) and result.spare_reasons[i] is none
+      } else {
+        result.spare_reasons[i] is some(reason)
+          and reason.is_true_of(spare, survey.cameras, result.roles)
+          and every trigger: Int { not spare_fits(spare, trigger, usual.open) }
+      }
+    } else {
+      result.spare_reasons[i] is none
+    }
+  }
+
+  roles = survey.cameras.map(camera => role_of(camera, survey.flashes[camera.flash]))
+  var firings = flash_firings(survey, roles)
   tightest = tightest_cameras(survey, roles)
   var spare_reasons: List<SpareReason?> = List.filled(survey.flashes.size, none)
   for i, spare in survey.flashes {
@@ -271,7 +375,7 @@ pub proof fn no_tests_keep_a_hopeless_camera(
   index: Size,
 ) {
   require survey.is_true_of(flashes, cameras), other.is_true_of(flashes, cameras)
-  require index < cameras.size
+  require survey.names_only_flashes(), index < cameras.size
   claim if make(survey) returns plan and make(other) returns other_plan {
     if plan.roles[index] is :left_out(_, advice) and not advice.may_more_tests_keep {
       other_plan.roles[index] is :left_out(_, _)
@@ -289,7 +393,7 @@ pub proof fn the_advised_exposure_is_the_shortest(
 ) {
   require index < survey.cameras.size, index < again.cameras.size
   require again.cameras[index] == CameraTiming { ..survey.cameras[index], exposure }
-  require again.flashes == survey.flashes, survey.cameras[index].flash < survey.flashes.size
+  require again.flashes == survey.flashes, survey.names_only_flashes(), again.names_only_flashes()
   claim if make(survey) returns plan and make(again) returns new_plan {
     if plan.roles[index] is :left_out(_, advice) {
       (new_plan.roles[index] is :triggered_at(_))

@@ -146,15 +146,58 @@ pub proof fn a_jump_waits_only_for_doubt(
 }
 
 // Returns the light that each flash's cameras get, from the flash or from its spare.
-fn fire_flashes(edit rig: Rig, plan: Plan, slot: Slot) -> List<Span?> {
+fn fire_flashes(edit rig: Rig, survey: ProofOnly<Survey>, plan: Plan, slot: Slot) -> List<Span?> {
+  proved require survey.is_true_of(rig.flashes, rig.cameras) and survey.names_only_flashes()
+  proved require slot.is_valid_for(survey, plan) and are_flashes_charged(rig, survey, plan, slot)
+  claim result.size == plan.firings.size
+  claim every i, flash in rig.flashes {
+    if slot.fires(survey, plan, i) {
+      plan.firings[i] is some(firing)
+        and result[survey.flash_of(i)] is some(light)
+        and flash.can_give(light, slot.instant + firing.trigger)
+        and rig.true_charged_at()[i] == light.end + flash.recharge
+    } else {
+      rig.true_charged_at()[i] == (old rig).true_charged_at()[i]
+    }
+  }
+
   var lights: List<Span?> = List.filled(plan.firings.size, none)
-  for spare in slot.spares {
+  for at, spare in slot.spares {
+    invariant lights.size == rig.flashes.size
+    invariant every j in 0..at {
+      done = slot.spares[j]
+      plan.firings[done] is some(planned)
+        and lights[survey.flash_of(done)] is some(light)
+        and rig.flashes[done].can_give(light, slot.instant + planned.trigger)
+        and rig.true_charged_at()[done] == light.end + rig.flashes[done].recharge
+    }
+
+    invariant every i in 0..lights.size {
+      (lights[i] is none or any j in 0..at { survey.flash_of(slot.spares[j]) == i })
+        and (rig.true_charged_at()[i] == (old rig).true_charged_at()[i]
+          or any j in 0..at { slot.spares[j] == i })
+    }
+
     flash = rig.flashes[spare].spare_for else panic("only a spare stands in for a flash")
     firing = plan.firings[spare] else panic("a spare that fires has a trigger")
     lights[flash] = rig.fire(spare, slot.instant + firing.trigger)
   }
 
+  spec spare_lights = lights
   for i, planned in plan.firings {
+    invariant lights.size == rig.flashes.size
+    invariant every j in i..lights.size { lights[j] == spare_lights[j] }
+    invariant every j, flash in rig.flashes {
+      if slot.fires(survey, plan, j) and (j < i or flash.spare_for is not none) {
+        plan.firings[j] is some(firing)
+          and lights[survey.flash_of(j)] is some(light)
+          and flash.can_give(light, slot.instant + firing.trigger)
+          and rig.true_charged_at()[j] == light.end + flash.recharge
+      } else {
+        rig.true_charged_at()[j] == (old rig).true_charged_at()[j]
+      }
+    }
+
     if planned is some(firing) and rig.flashes[i].spare_for is none and lights[i] is none {
       lights[i] = rig.fire(i, slot.instant + firing.trigger)
     }
@@ -189,12 +232,16 @@ pub fn jump(edit rig: Rig, survey: ProofOnly<Survey>, plan: Plan, slot: Slot) ->
   }
 
   instant = slot.instant
-  lights = fire_flashes(edit rig, plan, slot)
+  lights = fire_flashes(edit rig, survey, plan, slot)
   var frames = List<Frame>()
   for camera, role in plan.roles {
     // The cameras that are still to come are free in time for their triggers.
     invariant every i in camera..plan.roles.size {
       if plan.roles[i] is :triggered_at(at) { instant + at >= rig.true_idle_at()[i] }
+    }
+
+    invariant every i, other in plan.roles {
+      if other is :left_out(_, _) { rig.true_idle_at()[i] == (old rig).true_idle_at()[i] }
     }
 
     // Those that are done will be free when the measurements say.
@@ -214,6 +261,14 @@ pub fn jump(edit rig: Rig, survey: ProofOnly<Survey>, plan: Plan, slot: Slot) ->
     // The bottom row opens last, and the top row closes first.
     prove sweep.top_opens + sweep.readout <= light.start
       and light.end <= sweep.top_opens + sweep.exposure
+  }
+
+  prove every earlier: [Slot] {
+    if is_in_step(old rig, survey, plan, earlier) {
+      is_in_step(rig, survey, plan, earlier + [slot])
+    }
+  } by {
+    schedule.last_firings_after(survey, plan, earlier, slot)
   }
 
   frames
