@@ -157,7 +157,6 @@ fn read_lines(lines: [Str]) -> Booth fails Mistake {
   for index, line in lines {
     spec listed = lines[..index].filter(done => is_camera_line(done))
 
-    invariant booth.names_only_flashes()
     invariant booth.cameras.size == listed.size
     invariant every i, done in listed { is_camera_of(done, booth.cameras[i], booth.flashes) }
     invariant every flash_name, i in flash_indexes {

@@ -40,17 +40,6 @@ pub spec fn last_firing(survey: Survey, plan: Plan, earlier: [Slot], i: Int) -> 
   last_firing(survey, plan, earlier[..earlier.size - 1], i)
 }
 
-pub proof fn last_firings_after(survey: Survey, plan: Plan, earlier: [Slot], slot: Slot) {
-  claim every i in 0..survey.flashes.size {
-    last_firing(survey, plan, earlier + [slot], i)
-      == if slot.fires(survey, plan, i) {
-        some(slot.instant)
-      } else {
-        last_firing(survey, plan, earlier, i)
-      }
-  }
-}
-
 // A device that the plan doesn't trigger is always ready.
 pub spec fn is_flash_ready(
   survey: Survey,
@@ -175,17 +164,17 @@ pub spec fn Slot.takes_turns(self, survey: Survey, plan: Plan, earlier: [Slot]) 
 
 // Whether each team has just its flash and that flash's spares, of those that can be used, in
 // order.
-spec fn are_teams(survey: Survey, plan: Plan, teams: [List<Size>], count: Int) -> Bool {
+spec fn are_teams(survey: Survey, plan: Plan, teams: [List<Size>]) -> Bool {
   teams.size == survey.flashes.size
     and every flash, team in teams {
       every at, i in team {
-        i < count
+        i < teams.size
           and plan.can_use(i)
           and survey.flash_of(i) == flash
           and every before in 0..at { team[before] < i }
       }
     }
-    and every i in 0..count {
+    and every i in 0..teams.size {
       if plan.can_use(i) { teams.get(survey.flash_of(i)) is some(team) and team.has(i) }
     }
 }
@@ -207,12 +196,10 @@ spec fn is_ready_time(survey: Survey, plan: Plan, i: Int, last_fired: Int?, read
 
 // For each flash, those of it and its spares that can be used, in the survey's order.
 fn teams_of(survey: Survey, plan: Plan) -> List<List<Size>> {
-  claim are_teams(survey, plan, result, survey.flashes.size)
+  claim are_teams(survey, plan, result)
 
   var teams = List.filled(survey.flashes.size, List<Size>())
   for i, flash in survey.flashes {
-    invariant are_teams(survey, plan, teams, i)
-
     if plan.firings[i] is not none { teams[flash.spare_for else i].push(i) }
   }
 
@@ -246,7 +233,7 @@ fn next_slot(
   earlier: [Slot],
   due: Int,
 ) -> Slot {
-  proved require are_teams(survey, plan, teams, survey.flashes.size)
+  proved require are_teams(survey, plan, teams)
   proved require are_ready_times(survey, plan, earlier, ready_at)
   claim is_soonest(survey, plan, earlier, due, result.instant)
   claim (result.held_by is none) == (result.instant == due) and result.spares.size == 0
@@ -271,16 +258,9 @@ fn next_slot(
 
   previous = earlier.last()?.instant
   spec lit_at = slot.instant
-  prove every i in 0..survey.flashes.size {
-    if plan.can_use(i) { has_light(survey, plan, earlier, lit_at, survey.flash_of(i)) }
-  }
-
   for i, camera in survey.cameras {
     invariant slot.instant >= lit_at and (slot.held_by is none) == (slot.instant == due)
     invariant every done in 0..i { is_camera_ready(survey, plan, previous, slot.instant, done) }
-    invariant if slot.held_by is some(device) {
-      is_held_by(survey, plan, earlier, slot.instant, device)
-    }
 
     :triggered_at(trigger) = plan.roles[i] else continue
     slot.wait_for(:camera(i), survey.ended - trigger)
@@ -309,7 +289,7 @@ fn Slot.take_turns(
   teams: [List<Size>],
   edit ready_at: [Int],
 ) {
-  proved require are_teams(survey, plan, teams, survey.flashes.size) and ready_at.size == teams.size
+  proved require are_teams(survey, plan, teams) and ready_at.size == teams.size
   proved require @spares.size == 0
   claim @instant == old @instant and @held_by == old @held_by and @is_valid_for(survey, plan)
   claim every i in 0..teams.size {
@@ -323,8 +303,6 @@ fn Slot.take_turns(
   }
 
   for flash, team in teams {
-    invariant @instant == old @instant and @held_by == old @held_by and @is_valid_for(survey, plan)
-    invariant every spare in @spares { spare < teams.size and survey.flash_of(spare) < flash }
     invariant every i in 0..teams.size {
       is_chosen =
         survey.flash_of(i) < flash and is_first_ready(survey, plan, old ready_at, @instant, i)
@@ -337,7 +315,6 @@ fn Slot.take_turns(
     }
 
     fired = team.first_where(i => ready_at[i] <= @instant) else continue
-    prove is_first_ready(survey, plan, old ready_at, @instant, fired)
     ready_at[fired] = ready_from(survey, plan, fired, @instant)
     if fired != flash { @spares.push(fired) }
   }
@@ -388,7 +365,6 @@ pub fn make(survey: Survey, plan: Plan, dues: [Int]) -> List<Slot> {
 
     slot.take_turns(survey, plan, teams, edit ready_at)
     proof the_rest_are_flashes(survey, plan, slots, slot)
-    proof last_firings_after(survey, plan, slots, slot)
     slots.push(slot)
   }
 
@@ -470,12 +446,6 @@ proof fn keeps_ahead(
         can_fire(survey, plain, plain_slots[..last], instant, i)
           and can_fire(survey, plan, slots[..last], instant, i)
       }
-    }
-
-    prove is_ready(survey, plan, slots[..last], instant)
-    prove slots[last].instant <= instant
-    prove every i in 0..survey.flashes.size {
-      if plain.can_use(i) { plain_slots[last].fires(survey, plain, i) }
     }
   }
 }

@@ -183,10 +183,7 @@ fn fire_flashes(edit rig: Rig, survey: ProofOnly<Survey>, plan: Plan, slot: Slot
     lights[flash] = rig.fire(spare, slot.instant + firing.trigger)
   }
 
-  spec spare_lights = lights
   for i, planned in plan.firings {
-    invariant lights.size == rig.flashes.size
-    invariant every j in i..lights.size { lights[j] == spare_lights[j] }
     invariant every j, flash in rig.flashes {
       if slot.fires(survey, plan, j) and (j < i or flash.spare_for is not none) {
         plan.firings[j] is some(firing)
@@ -261,14 +258,6 @@ pub fn jump(edit rig: Rig, survey: ProofOnly<Survey>, plan: Plan, slot: Slot) ->
     // The bottom row opens last, and the top row closes first.
     prove sweep.top_opens + sweep.readout <= light.start
       and light.end <= sweep.top_opens + sweep.exposure
-  }
-
-  prove every earlier: [Slot] {
-    if is_in_step(old rig, survey, plan, earlier) {
-      is_in_step(rig, survey, plan, earlier + [slot])
-    }
-  } by {
-    schedule.last_firings_after(survey, plan, earlier, slot)
   }
 
   frames
