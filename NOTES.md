@@ -2,10 +2,10 @@
 
 ## Open questions
 - Should a spare that misses only the instant get a line of its own? "All rows open" can be a
-  microsecond off center. A spare that fills it exactly, and whose delay is in doubt by a microsecond
-  less than its duration, then has no trigger that's both inside it and sure of the instant. It's
-  left out, and as it isn't too unsteady, its line gives two equal figures: "it needs 2.001 ms, and
-  the rows of camera side are surely all open for 2.001 ms".
+  microsecond off center. A spare that fills it exactly, and whose delay is in doubt by a
+  microsecond less than its duration, then has no trigger that's both inside it and sure of the
+  instant. It's left out, and as it isn't too unsteady, its line gives two equal figures: "it needs
+  2.001 ms, and the rows of camera side are surely all open for 2.001 ms".
 
 ## Rules that must always hold
 1. No picture has a dark band: a flash, or a spare in its place, fires only when every row of its
@@ -56,8 +56,9 @@
   are unused, and get no line.
 - Jumps are timed in order, and none is changed to help a later one. A flash or spare recharges from
   its own last firing, in a test or a jump.
-- If several devices hold a jump up equally, it "waits for" the first flash in the file, or the spare
-  that fires in that flash's place. Failing that, it waits for the first camera around the ring.
+- If several devices hold a jump up equally, it "waits for" the first flash in the file, or the
+  spare that fires in that flash's place. Failing that, it waits for the first camera around the
+  ring.
 - Cameras at the same angle, and jumps due at the same time, keep the file's order.
 - A booth file is UTF-8, and its lines end with LF or CR LF. A CR by itself doesn't end a comment.
 - Names are made of A-Z, a-z, 0-9, - and _. No two of the flashes and spares can share one, nor can

@@ -40,8 +40,9 @@ It exits with 0 if any camera fits, 1 if none does, 2 for bad input, and 3 if it
 
 ## The booth file
 
-    # Every setting is required. A flash has to come before the cameras that use it.
+    # Every setting is required. A flash has to come before its spares and cameras.
     flash  key    delay=60us jitter=10us duration=800us recharge=2.5s
+    spare  key-2  for=key delay=300us jitter=20us duration=900us recharge=3s
     camera front  angle=0 flash=key delay=52ms jitter=150us readout=3.5ms exposure=8ms
     jump   bride  at=5s
 
@@ -50,6 +51,7 @@ It exits with 0 if any camera fits, 1 if none does, 2 for bad input, and 3 if it
 | `delay` | From the trigger until the flash lights, or the camera's top row opens |
 | `jitter` | How much later than that it may be, on any one occasion |
 | `duration`, `recharge` | How long the flash is alight, and how long it then needs |
+| `for` | The flash that a spare stands beside |
 | `readout` | From the top row opening to the bottom row opening |
 | `exposure` | How long each row stays open |
 | `angle` | The camera's place on the ring, in degrees from 0 to 359.999 |
@@ -58,17 +60,44 @@ It exits with 0 if any camera fits, 1 if none does, 2 for bad input, and 3 if it
 Times are in `us`, `ms` or `s`, to a whole microsecond. Only the simulation sees `delay` and
 `readout`. The planner has to measure them.
 
+## Spares
+The slowest flash sets the pace of the booth. A spare stands beside a flash, and fires while that
+flash recharges. A flash may have any number of them. Cameras name the flash, never a spare.
+
+    tmp/frozen-moment examples/spares.booth --out tmp/pictures
+
+Among the lines that it prints are these:
+
+    flash   trigger   light falls in    all rows open
+    east     -0.869  -0.519 to 0.521  -1.440 to 1.442
+    east-2   -0.759  -0.459 to 0.461  -1.440 to 1.442
+    west-3   unused
+
+    Left out spare west-3: it needs 6.010 ms, and the rows of camera new-phone are surely all open for 2.915 ms
+
+    jump  name              due     caught  spares         waits for
+       1  bride        5.000000   5.000000  -
+       2  groom        7.000000   7.000000  east-2,west-2
+       3  bridesmaid   9.000000   9.001390  -              flash east
+       4  best-man    11.000000  12.001230  east-2,west-2  spare west-2
+
+A spare can be used if it's sure to be alight at the instant, with all of its light within its
+flash's "all rows open". In each jump, the flash fires if it's ready, and otherwise the first of its
+ready spares in the file does. If none is ready, the jump waits for whichever is ready first. Spares
+are tested like flashes, so they may lengthen the tests, but they cost nothing else.
+
 ## What's proved
 These hold for every booth and any jitter, in the simulation. They're about runs that finish: that
 the program never panics isn't proved.
 - If a booth file is accepted, each of its cameras is in the booth once, with the flash that its
   line names. The cameras are sorted by angle and the jumps by time, and sorting doesn't reorder
-  ties.
+  ties. Each spare is for an earlier flash, and no camera or spare names a spare.
 - The measured bounds always contain each device's real delays. Until a camera's delay is known
   exactly, one of any two tests that are aimed at it can narrow the bounds, if the jitter falls
   right.
-- Every row of every frame is open for the whole of its own camera's flash, and that flash is alight
-  at the jump's instant. A jump fires no flash whose cameras are all left out.
+- Every row of every frame is open for the whole of its own camera's flash, or of the spare that
+  fires in its place, and that light is on at the jump's instant. A jump fires no flash whose
+  cameras are all left out, nor any of that flash's spares.
 - Each light falls in the plan's "light falls in", and all of its cameras' rows are open throughout
   "all rows open". Both are exactly what the measurements allow.
 - A camera is left out only if, by the measurements, no triggers could promise it all of a flash
@@ -79,29 +108,40 @@ the program never panics isn't proved.
 - With the same measurements, the advised exposure keeps the camera, and no shorter one does. If
   none is advised, no exposure up to 3600 s keeps it. That a new exposure leaves the measurements
   the same is only tested.
-- No flash is triggered before it has really recharged, and no camera while it's busy, in the test
-  flashes or the jumps. In a test, a camera counts as free once the light is out, even if its
-  shutter hasn't opened yet.
+- A spare of a used flash is left out only if, by the measurements, no trigger fits it, and the plan
+  has the right reason, camera and figures. Otherwise it has the nearest trigger that fits to the
+  one that it would get as a flash.
+- In each jump, exactly one of a used flash and its spares fires: the first in the file that the
+  measurements say is ready.
+- No flash or spare is triggered before it has really recharged, and no camera while it's busy, in
+  the test flashes or the jumps. In a test, a camera counts as free once the light is out, even if
+  its shutter hasn't opened yet.
 - Each jump gets the first moment, from when it's due, at which the measurements say that its
-  flashes have recharged and its cameras are free. For the first jump, that's exactly when the rig
-  is ready and the tests are over. A later one may wait longer than the rig turns out to need, but
-  by no more than the largest doubt about a device that it uses. The device that a jump "waits for"
-  is one that held it up.
+  cameras are free, and that each flash or one of its usable spares has recharged. For the first
+  jump, that's exactly when the rig is ready and the tests are over. A later one may wait longer
+  than the rig turns out to need, but by no more than the largest doubt about a device that it could
+  use. The device that a jump "waits for" is one that it uses, and that held it up.
+- After the same tests, and with the same triggers, using the spares makes no jump later. Comparing
+  with a booth that has no spares to test is only tested.
 - A shot's "apart at most" is the widest gap between the middles of its flashes.
 - The time for which each frame is shown adds up to 2 to 3 s, for an orbit of up to 125 frames.
 
 ## What's only tested
 The proofs stop at the values that the stages work out. What's printed and drawn from them is
 tested.
-- Reading the booth file: that a valid one is accepted, that its numbers and jumps are read rightly,
-  and the messages for mistakes.
+- Reading the booth file: that a valid one is accepted, that its numbers, spares and jumps are read
+  rightly, and the messages for mistakes.
 - How quickly the measured bounds close in. A camera whose time to spare is less than its jitter may
   be left out after 64 tests, and kept after 1,000.
 - That a camera's exposure doesn't affect the measurements, and that the printed one keeps the
   camera when it's pasted in. Also, that "may keep it" means that some delays which are still
   possible would fit.
+- That against the same booth without its spares, the measurements, triggers and kept cameras are
+  the same, and no jump is caught later.
+- Which device a jump "waits for" when several hold it up equally.
 - That the command hands the booth and its options to the stages, and shoots every jump.
-- The report's text, including the names of cameras left out, and of flashes and cameras waited for.
+- The report's text, including the names of what's left out or waited for, and the names and order
+  of the spares that fire.
 - The pictures: the renderer against a plain version, that a well-timed frame has no black pixel,
   each camera's place on the ring, and the GIFs, their timing and the order of their frames with a
   separate reader.

@@ -1,5 +1,5 @@
 #!/bin/sh
-# Runs the built program, $PROGRAM, on the sample booth and on a very large one.
+# Runs the built program, $PROGRAM, on the sample booths and on very large ones.
 set -eu
 
 expect_line() {
@@ -18,6 +18,12 @@ test "$(head -c 6 first/1-bride-orbit.gif)" = GIF89a
 "$PROGRAM" "$booth" --out second | cmp - report
 diff -r first second
 
+# README.md's example of spares.
+"$PROGRAM" "$(dirname "$0")/../examples/spares.booth" --out spares > report
+expect_line '^Left out spare west-3: it needs 6.010 ms, .* camera new-phone .* 2.915 ms$'
+expect_line 'best-man .* 12.001230  east-2,west-2  spare west-2$'
+test "$(ls spares | wc -l)" -eq 10
+
 # A report that can't be written is an error, where there's a device to show it.
 if [ -w /dev/full ]; then
   status=0
@@ -35,6 +41,7 @@ grep -e '^flash north' -e studio-1 -e 'jump bride ' "$booth" > single.booth
 cat > slow.booth <<END
 flash f delay=3600s jitter=1800s duration=3600s recharge=3600s
 flash g delay=3600s jitter=0s duration=1us recharge=3600s
+spare h for=g delay=3600s jitter=3600s duration=3600s recharge=3600s
 camera a angle=0 flash=f delay=3600s jitter=3600s readout=3600s exposure=3600s
 camera b angle=0 flash=g delay=3600s jitter=0s readout=3599s exposure=3600s
 jump last at=31536000s
@@ -42,6 +49,7 @@ END
 "$PROGRAM" slow.booth --tests 1000000 > report
 expect_line '^Shot last: 1 frame,'
 expect_line "^  More tests can't keep it.$"
+expect_line "^Left out spare h: it's too unsteady"
 
 # 20,000 cameras on 500 flashes. Every tenth one reads out too slowly to fit.
 awk 'BEGIN {
@@ -56,3 +64,18 @@ awk 'BEGIN {
 test "$(grep -c '^Left out c[0-9]*0:' report)" -eq 2000
 test "$(grep -c "^  More tests can't keep it. It would fit with exposure=2[12]\.[0-9]*ms$" report)" -eq 2000
 expect_line '^Shot everyone: 18,*000 frames'
+
+# 50,000 spares for one flash with 20,000 cameras. Every other spare is too long to fit.
+awk 'BEGIN {
+  print "flash key delay=60us jitter=20us duration=1ms recharge=3600s"
+  for (i = 0; i < 50000; i++) {
+    print "spare s" i, "for=key delay=" i "us jitter=20us duration=" (i % 2 ? 9 : 1) "ms recharge=60s"
+  }
+  for (i = 0; i < 20000; i++) {
+    print "camera c" i, "angle=0 flash=key delay=" 20000 + i "us jitter=0us readout=8ms exposure=16ms"
+  }
+  for (i = 0; i < 100; i++) print "jump j" i, "at=61s"
+}' > spares.booth
+"$PROGRAM" spares.booth > report
+test "$(grep -c '^Left out spare s[0-9]*[13579]: it needs' report)" -eq 25000
+expect_line '^ *100  j99 .* s198  *camera c19999$'
