@@ -1,29 +1,34 @@
 # Notes
 
 ## Open questions
-- Should a spare that misses only the instant get a line of its own? "All rows open" can be a
-  microsecond off center. A spare that fills it exactly, and whose delay is in doubt by a
-  microsecond less than its duration, then has no trigger that's both inside it and sure of the
-  instant. It's left out, and as it isn't too unsteady, its line gives two equal figures: "it needs
-  2.001 ms, and the rows of camera side are surely all open for 2.001 ms".
+- Should the advice say which flash it's about? A "Left out" line speaks of the camera's own flash,
+  but the advice under it has to count the fallback too, or rules 8 and 9 would break. So the line
+  can say that the camera is 1.500 ms short, above an exposure that's only 0.100 ms longer, with
+  which it would move. The advice keeps its wording, and names neither flash.
 
 ## Rules that must always hold
 1. No picture has a dark band: a flash, or a spare in its place, fires only when every row of its
-   cameras is open, however the measured uncertainty falls.
+   cameras is open, however the measured uncertainty falls. A camera that moves to its fallback
+   counts as that flash's camera, here and in every rule below that isn't about the tests.
 2. The measurements never promise too much: a device's real delay is always within them.
 3. Every camera catches the same instant of the jump: every flash or spare that's fired is alight at
    one microsecond.
 4. No flash or spare is triggered before it has recharged, and no jump waits longer than it has to.
-5. A camera is left out only if, by the measurements, it can't fit, and then it's named.
+5. A camera is left out only if, by the measurements, it fits neither its own flash nor its
+   fallback, and then it's named.
 6. The frames that remain keep their order around the ring.
 7. Rendering holds no more than one row of pixels for each camera.
-8. If the report says that more tests can't keep a camera, no number of tests and no seed keeps it.
+8. If the report says that more tests can't keep a camera, no number of tests and no seed keeps it,
+   with either flash.
 9. With the exposure that the report gives, and the same options, the camera is kept. With a
-   microsecond less, it isn't. So a camera's exposure must never affect the measurements.
+   microsecond less, it isn't, with either flash. So a camera's exposure must never affect the
+   measurements.
 10. Spares cost nothing but testing time. Against the same booth without its spares, with the same
     options, every camera and flash has the same measurements and trigger, the same cameras are
     kept, and no jump is caught later. So a spare must never use up another device's jitter.
 11. In each jump, exactly one of a used flash and its spares fires.
+12. A fallback never costs a camera. Each one that's kept without any `fallback` settings is kept
+    with them, with the same flash and trigger. So a fallback must never affect the measurements.
 
 ## Other rules
 - Each device's jitter comes from its data sheet, and its delay and readout are measured. A plan
@@ -32,7 +37,10 @@
   jitter. That has no limit, since each shot reports how far apart its frames are. A flash that's
   too unsteady to be sure of the instant isn't fired, and its cameras are left out.
 - In a test, a camera is free once the light is out, even if its shutter hasn't opened yet.
-- A camera sees only its own flash, or in a jump, the spare that fires in its place.
+- In a test, a camera sees only its own flash. In a jump, it sees only the flash in its row of the
+  report, or the spare that fires in that flash's place.
+- A camera moves whenever it fits only its fallback, even if that leaves out one of the fallback's
+  spares or makes a jump later.
 - A jump waits for a recharge, and no camera is dropped to keep it on time.
 - No more tests are run than `--tests` asks for, even for a near miss. Instead, each "Left out" line
   is followed by a line of advice, which goes by the measurements and the data sheets alone.
@@ -40,20 +48,23 @@
   flash's duration, and its exposure is at least the sum of its shortest possible readout, its
   jitter, the flash's duration and the flash's jitter. The shortest possible readout is the earliest
   "bottom row opens", less the latest "top row opens", plus the camera's jitter, or 0 if that's
-  negative.
+  negative. It's enough that this holds of the camera's own flash, or of its fallback.
 - The advice then gives the shortest exposure at which the same measurements would keep the camera,
-  unless the flash is too unsteady or the figure is over 3600 s.
+  with its own flash or its fallback, unless each is too unsteady or needs over 3600 s.
 - Test flashes are exempt from rule 1. They're timed to light only part of a frame, in bulb mode,
   and a light sensor times the flash itself. Every flash is tested, even one with no cameras.
-- A flash whose cameras are all left out isn't fired for a jump, and no jump waits for it.
+- A flash whose cameras are all left out or moved away isn't fired for a jump, and no jump waits for
+  it.
 - A spare is tested in every round, like a flash with no cameras.
 - A spare can be used if some trigger makes it surely alight at the instant, with all of its light
   within its flash's "all rows open". It gets the nearest such trigger to the one that it would get
   as a flash, and its row shows that even if no jump needs it.
-- A spare that can't be used is named after the left-out cameras, in the file's order, with no
-  advice. Unless it's too unsteady, its line names its flash's kept camera whose rows are surely all
-  open for the shortest time, or the first around the ring in a tie. The spares of an unused flash
-  are unused, and get no line.
+- A spare that can't be used is named after the cameras that are left out or moved, in the file's
+  order, with no advice. Unless it's too unsteady, its line names its flash's kept camera whose rows
+  are surely all open for the shortest time, or the first around the ring in a tie. The spares of an
+  unused flash are unused, and get no line.
+- "All rows open" can be a microsecond off center, so a very unsteady spare can fill it exactly and
+  still miss the instant. It's left out with the usual line, which then gives two equal figures.
 - Jumps are timed in order, and none is changed to help a later one. A flash or spare recharges from
   its own last firing, in a test or a jump.
 - If several devices hold a jump up equally, it "waits for" the first flash in the file, or the
