@@ -33,22 +33,30 @@ pub spec fn has_setting(words: [[u8]], key: [u8], value: [u8]) -> Bool {
   any word in words { word.cut('=').0 == key and word.cut('=').1 == some(value) }
 }
 
-// Whether the camera has the name and the flash that this line gives it.
+// Whether the camera has the name, the flash and any fallback that this line gives it.
 pub spec fn is_camera_of(line: [u8], camera: Camera, flashes: [Flash]) -> Bool {
   words = words_of(line)
   words.size >= 2
     and words[1] == camera.name
     and camera.flash < flashes.size
     and has_setting(words[2..], "flash", flashes[camera.flash].name)
+    and if camera.fallback is some(other) {
+      other < flashes.size and has_setting(words[2..], "fallback", flashes[other].name)
+    }
 }
 
-// Whether each spare is for an earlier flash, and neither a spare nor a camera names a spare.
+// Whether each spare is for an earlier flash, and neither a spare nor a camera names a spare. A
+// camera's fallback isn't its own flash.
 pub spec fn Booth.names_only_flashes(self) -> Bool {
   every i, spare in @flashes {
     if spare.spare_for is some(flash) { flash < i and @flashes[flash].spare_for is none }
   }
     and every camera in @cameras {
-      camera.flash < @flashes.size and @flashes[camera.flash].spare_for is none
+      camera.flash < @flashes.size
+        and @flashes[camera.flash].spare_for is none
+        and if camera.fallback is some(other) {
+          other < @flashes.size and @flashes[other].spare_for is none and other != camera.flash
+        }
     }
 }
 
@@ -120,12 +128,26 @@ fn read_camera(
     result.name == name
       and (old settings).unread.get("flash") is some(flash_name)
       and flash_indexes.get(flash_name) == result.flash
+      and if result.fallback is some(other) {
+        (old settings).unread.get("fallback") is some(other_name)
+          and flash_indexes.get(other_name) == other
+      }
   }
 
   angle_text = settings.text("angle")
   angle = units.parse_degrees(angle_text)
     else fail settings.mistake("angle has to be from 0 to 359.999 degrees")
   flash = settings.flash("flash", flashes, flash_indexes)
+  fallback = if settings.unread.has("fallback") {
+    some(settings.flash("fallback", flashes, flash_indexes))
+  } else {
+    none
+  }
+
+  if fallback == flash {
+    fail settings.mistake("fallback can't be the camera's own flash")
+  }
+
   Camera(
     name,
     angle,
@@ -134,6 +156,7 @@ fn read_camera(
     jitter: settings.device_time("jitter"),
     readout: settings.device_time("readout"),
     exposure: settings.device_time("exposure", least: 1),
+    fallback: fallback,
   )
 }
 
@@ -220,7 +243,7 @@ pub fn parse(text: Str) -> Booth fails Mistake {
       and keeps_ties(result.jumps, unsorted.jumps, (a, b) => a.due < b.due)
   }
 
-  // No camera is lost or made up, and each has the flash that its line names.
+  // No camera is lost or made up, and each has the flashes that its line names.
   claim if succeeds {
     listed = text.trim_prefix(byte_order_mark).lines().filter(line => is_camera_line(line))
     result.cameras.size == listed.size

@@ -31,7 +31,7 @@ type Quarter = Int where 0 <= it <= 3
 type Line =
   | flash([DeviceTime; 4])
   | spare(u8, [DeviceTime; 4])
-  | camera(Quarter, u8, [DeviceTime; 4])
+  | camera(Quarter, u8, u8?, [DeviceTime; 4])
   | jump(Quarter)
   | comment
 
@@ -54,12 +54,23 @@ test "a file of any lines reads back as it was written" (
         text.add("spare s{number} for=f{flash} {flash_settings(n)}")
         flashes.push(Flash("s{number}", n[0], n[1], max(n[2], 1), n[3], spare_for: flash))
       }
-      :camera(quarter, choice, n) => {
+      :camera(quarter, choice, other_choice, n) => {
         flash = flash_positions[Int(choice) % flash_positions.size]
         text.add("camera c{number} exposure={max(n[3], 1)}us readout={n[2]}us flash=f{flash} ")
+        fallback = other_choice.map(other => flash_positions[Int(other) % flash_positions.size])
+        if fallback is some(other) and other != flash { text.add("fallback=f{other} ") }
         text.add("jitter={n[1]}us angle={90 * quarter} delay={n[0]}us\n")
         cameras_at[quarter].push(
-          Camera("c{number}", 90_000 * quarter, flash, n[0], n[1], n[2], max(n[3], 1))
+          Camera(
+            "c{number}",
+            90_000 * quarter,
+            flash,
+            n[0],
+            n[1],
+            n[2],
+            max(n[3], 1),
+            if fallback == flash { none } else { fallback },
+          )
         )
       }
       :jump(quarter) => {
@@ -122,6 +133,25 @@ test "a spare needs an earlier flash and a name of its own, and nothing can name
 
   text = "{flash_line}spare two for=key {settings}\n{line}\nflash later {settings}"
   expect parse(text) fails Mistake(mistake) and mistake == Mistake { line_number: 3, message }
+}
+
+test "a fallback is an earlier flash, other than the camera's own" {
+  settings = "delay=80us jitter=5us duration=1ms recharge=2s"
+  camera = "camera x angle=0 flash=key {timings}"
+  (line, message) = each(
+    ("{camera} fallback=key", "fallback can't be the camera's own flash"),
+    ("{camera} fallback=two", "two is a spare, not a flash"),
+    ("{camera} fallback=later", "no flash named later comes before this line"),
+    ("{camera} fallback=", "no flash named  comes before this line"),
+    ("{camera} fallback=fill fallback=fill", "fallback is given twice"),
+    ("camera x angle=0 fallback=fill {timings}", "flash is missing"),
+    ("flash x fallback=fill {settings}", "a flash has no setting fallback"),
+    ("spare x for=key fallback=fill {settings}", "a spare has no setting fallback"),
+  )
+
+  earlier = "{flash_line}flash fill {settings}\nspare two for=fill {settings}\n"
+  expect parse("{earlier}{line}\nflash later {settings}") fails Mistake(mistake)
+    and mistake == Mistake { line_number: 4, message }
 }
 
 const wedding: [u8] = embed "../examples/wedding.booth"

@@ -59,7 +59,8 @@ pub type Angle = Int where 0 <= it < 360_000
 
 // A camera's top row opens `delay` after its trigger, and up to `jitter` later than that. The other
 // rows follow at an even pace, the bottom one `readout` after the top. Each stays open for
-// `exposure`, and sees only the light of the flash whose position is `flash`.
+// `exposure`, and sees the light of just one flash: the one whose position is `flash`, unless the
+// plan moves the camera to `fallback`.
 pub type Camera {
   pub readonly name: Text,
   pub readonly angle: Angle,
@@ -68,6 +69,7 @@ pub type Camera {
   pub readonly jitter: DeviceTime,
   readout: DeviceTime,
   pub readonly exposure: DeviceTime,
+  pub readonly fallback: Size?,
 }
 
 pub fn Camera.new(
@@ -78,8 +80,9 @@ pub fn Camera.new(
   jitter: DeviceTime,
   readout: DeviceTime,
   exposure: DeviceTime,
+  fallback: Size? = none,
 ) -> Camera {
-  Camera { name, angle, flash, delay, jitter, readout, exposure }
+  Camera { name, angle, flash, delay, jitter, readout, exposure, fallback }
 }
 
 pub spec fn Camera.true_top_delay(self) -> Int { @delay }

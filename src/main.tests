@@ -862,6 +862,35 @@ test "spares change no camera's or flash's lines, and make no jump later" (
   })
 }
 
+test "falling back on the camera's own flash exits with 2 and gives the line" with scenarios {
+  text = """
+    flash key delay=100us jitter=0us duration=2ms recharge=2s
+    flash fill delay=60us jitter=0us duration=600us recharge=3s
+    camera front angle=0 flash=key fallback=fill delay=50ms jitter=0us readout=4ms exposure=8ms
+    camera side angle=90 flash=key fallback=key delay=50ms jitter=0us readout=4ms exposure=8ms
+    """
+
+  stderr = "frozen-moment: booth:4: fallback can't be the camera's own flash\n"
+  with_booth(text, () => {
+    expect run_command("booth") == CommandResult { exit_code: 2, stderr }
+  })
+}
+
+test "falling back on a spare exits with 2 and gives the line" with scenarios {
+  text = """
+    flash key delay=100us jitter=0us duration=2ms recharge=2s
+    flash fill delay=60us jitter=0us duration=600us recharge=3s
+    spare fill-2 for=fill delay=300us jitter=0us duration=800us recharge=3s
+    camera front angle=0 flash=key fallback=fill delay=50ms jitter=0us readout=4ms exposure=8ms
+    camera side angle=90 flash=key fallback=fill-2 delay=50ms jitter=0us readout=4ms exposure=8ms
+    """
+
+  stderr = "frozen-moment: booth:5: fill-2 is a spare, not a flash\n"
+  with_booth(text, () => {
+    expect run_command("booth") == CommandResult { exit_code: 2, stderr }
+  })
+}
+
 fn saved(path: Str) -> gif_reader.Pictures {
   gif_reader.decode(read_file_bytes(path) else panic("{path} wasn't saved"))
 }
