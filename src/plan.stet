@@ -11,7 +11,13 @@ pub type Reason =
 // measurements, or none if no exposure that a camera can have would.
 pub data Advice { may_more_tests_keep: Bool, exposure: DeviceTime? }
 
-pub type Role = triggered_at(Int) | left_out(Reason, Advice)
+// A kept camera's part in each jump: the flash that lights it, and its own trigger.
+pub data Cue { flash: Size, trigger: Int }
+
+pub type Role = kept(Cue) | left_out(Reason, Advice)
+
+// Whether the camera is kept, and counts as one of this flash's cameras.
+pub spec fn Role.is_lit_by(self, flash: Int) -> Bool { self is :kept(cue) and cue.flash == flash }
 
 // Why a spare can't be used. The rows of `camera` are surely all open for `has`.
 pub type SpareReason = unsteady | short_window(camera: Size, has: Int, needs: Int)
@@ -74,11 +80,12 @@ fn may_more_tests_keep(camera: CameraTiming, flash: FlashTiming) -> Bool {
   flash.jitter < flash.duration and best_window >= flash.duration + flash.jitter
 }
 
-// Centers the camera's window on its flash's light.
-fn role_of(camera: CameraTiming, flash: FlashTiming) -> Role {
-  claim if result is :triggered_at(trigger) {
-    lights_the_instant(flash, flash_trigger(flash))
-      and catches_the_light(camera, trigger, flash, flash_trigger(flash))
+// Centers the camera's window on the light of this flash, whose position is `index`.
+fn role_with(camera: CameraTiming, flash: FlashTiming, index: Size) -> Role {
+  claim if result is :kept(cue) {
+    cue.flash == index
+      and lights_the_instant(flash, flash_trigger(flash))
+      and catches_the_light(camera, cue.trigger, flash, flash_trigger(flash))
   }
 
   claim if result is :left_out(reason, advice) {
@@ -101,7 +108,7 @@ fn role_of(camera: CameraTiming, flash: FlashTiming) -> Role {
     return :left_out(reason, Advice { may_more_tests_keep: may_keep, exposure })
   }
 
-  :triggered_at(light.start - slack / 2 - window.start)
+  :kept(Cue { flash: index, trigger: light.start - slack / 2 - window.start })
 }
 
 // The nearest trigger to a flash's own at which the spare fits.
@@ -138,18 +145,16 @@ fn tightest_cameras(survey: Survey, roles: [Role]) -> List<Size?> {
     }
 
     invariant every j in 0..i {
-      if roles.get(j) is some(:triggered_at(_)) {
-        tightest.get(survey.cameras[j].flash) is some(some(_))
-      }
+      if roles.get(j) is some(:kept(done)) { tightest.get(done.flash) is some(some(_)) }
     }
 
-    if roles[i] is :left_out(_, _) { continue }
-    if tightest[camera.flash] is some(other)
+    :kept(cue) = roles[i] else continue
+    if tightest[cue.flash] is some(other)
         and sure_window(survey.cameras[other], 0).length() <= sure_window(camera, 0).length() {
       continue
     }
 
-    tightest[camera.flash] = i
+    tightest[cue.flash] = i
   }
 
   tightest
@@ -225,10 +230,10 @@ pub spec fn open_time(camera: CameraTiming) -> Int {
 // Whether this is the first of the flash's kept cameras whose rows are all open for the least time.
 pub spec fn is_tightest(cameras: [CameraTiming], roles: [Role], flash: Int, index: Int) -> Bool {
   cameras.get(index) is some(tightest)
-    and tightest.flash == flash
-    and roles.get(index) is some(:triggered_at(_))
+    and roles.get(index) is some(role)
+    and role.is_lit_by(flash)
     and every i, camera in cameras {
-      if camera.flash == flash and roles.get(i) is some(:triggered_at(_)) {
+      if roles.get(i) is some(other) and other.is_lit_by(flash) {
         open_time(tightest) < open_time(camera)
           or (open_time(tightest) == open_time(camera) and index <= i)
       }
@@ -261,22 +266,20 @@ pub spec fn Plan.is_safe_for(self, survey: Survey) -> Bool {
     and @firings.size == survey.flashes.size
     and survey.names_only_flashes()
     and every i, camera in survey.cameras {
-      if @roles[i] is :triggered_at(trigger) {
-        camera.flash < @firings.size
-          and @firings[camera.flash] is some(firing)
-          and lights_the_instant(survey.flashes[camera.flash], firing.trigger)
-          and catches_the_light(camera, trigger, survey.flashes[camera.flash], firing.trigger)
-          and last_opening(camera, trigger) <= firing.open.start
-          and firing.open.end <= first_closing(camera, trigger)
+      if @roles[i] is :kept(cue) {
+        cue.flash == camera.flash
+          and @firings[cue.flash] is some(firing)
+          and lights_the_instant(survey.flashes[cue.flash], firing.trigger)
+          and catches_the_light(camera, cue.trigger, survey.flashes[cue.flash], firing.trigger)
+          and last_opening(camera, cue.trigger) <= firing.open.start
+          and firing.open.end <= first_closing(camera, cue.trigger)
       }
     }
     and every i, flash in survey.flashes {
       if @firings[i] is some(firing) {
         firing.light.start == firing.trigger + flash.delay.least
           and firing.light.end == firing.trigger + flash.delay.most + flash.duration
-          and any j, camera in survey.cameras {
-            camera.flash == survey.flash_of(i) and @roles[j] is :triggered_at(_)
-          }
+          and any role in @roles { role.is_lit_by(survey.flash_of(i)) }
           and if flash.spare_for is some(other) {
             @firings[other] is some(usual)
               and firing.open == usual.open
@@ -290,17 +293,13 @@ pub spec fn Plan.is_safe_for(self, survey: Survey) -> Bool {
 fn flash_firings(survey: Survey, roles: [Role]) -> List<Firing?> {
   var firings: List<Firing?> = List.filled(survey.flashes.size, none)
   for i, camera in survey.cameras {
-    :triggered_at(camera_trigger) = roles[i] else continue
-    flash = survey.flashes[camera.flash]
+    :kept(cue) = roles[i] else continue
+    flash = survey.flashes[cue.flash]
     trigger = flash_trigger(flash)
-    window = sure_window(camera, camera_trigger)
-    open = if firings[camera.flash] is some(so_far) {
-      so_far.open.intersect(window)
-    } else {
-      window
-    }
+    window = sure_window(camera, cue.trigger)
+    open = if firings[cue.flash] is some(so_far) { so_far.open.intersect(window) } else { window }
 
-    firings[camera.flash] = Firing { trigger, light: possible_light(flash, trigger), open }
+    firings[cue.flash] = Firing { trigger, light: possible_light(flash, trigger), open }
   }
 
   firings
@@ -322,14 +321,14 @@ pub fn make(survey: Survey) -> Plan {
   claim every flash, planned in result.firings {
     if planned is some(firing) {
       any i, camera in survey.cameras {
-        camera.flash == survey.flash_of(flash)
-          and result.roles[i] is :triggered_at(trigger)
-          and firing.open.start == last_opening(camera, trigger)
+        result.roles[i] is :kept(cue)
+          and cue.flash == survey.flash_of(flash)
+          and firing.open.start == last_opening(camera, cue.trigger)
       }
         and any i, camera in survey.cameras {
-          camera.flash == survey.flash_of(flash)
-            and result.roles[i] is :triggered_at(trigger)
-            and firing.open.end == first_closing(camera, trigger)
+          result.roles[i] is :kept(cue)
+            and cue.flash == survey.flash_of(flash)
+            and firing.open.end == first_closing(camera, cue.trigger)
         }
     }
   }
@@ -349,7 +348,8 @@ pub fn make(survey: Survey) -> Plan {
     }
   }
 
-  roles = survey.cameras.map(camera => role_of(camera, survey.flashes[camera.flash]))
+  roles =
+    survey.cameras.map(camera => role_with(camera, survey.flashes[camera.flash], camera.flash))
   var firings = flash_firings(survey, roles)
   tightest = tightest_cameras(survey, roles)
   var spare_reasons: List<SpareReason?> = List.filled(survey.flashes.size, none)
@@ -396,7 +396,7 @@ pub proof fn the_advised_exposure_is_the_shortest(
   require again.flashes == survey.flashes, survey.names_only_flashes(), again.names_only_flashes()
   claim if make(survey) returns plan and make(again) returns new_plan {
     if plan.roles[index] is :left_out(_, advice) {
-      (new_plan.roles[index] is :triggered_at(_))
+      (new_plan.roles[index] is :kept(_))
         == (advice.exposure is some(shortest) and exposure >= shortest)
     }
   }

@@ -28,8 +28,8 @@ test "a flash's window is the intersection of its cameras', and an unused flash 
       none,
     ],
     roles: [
-      :triggered_at(-1_890),
-      :triggered_at(-1_390),
+      :kept(Cue { flash: 0, trigger: -1_890 }),
+      :kept(Cue { flash: 0, trigger: -1_390 }),
       :left_out(:short_window(120, 121), Advice { may_more_tests_keep: true, exposure: 451 }),
     ],
     spare_reasons: [none, none],
@@ -37,12 +37,14 @@ test "a flash's window is the intersection of its cameras', and an unused flash 
 }
 
 test "a camera whose top closes before its bottom opens has no window" {
-  expect role_of(camera_of(200), flash_of(bounds(0, 0), 5)) is :left_out(:short_window(0, 5), _)
+  expect role_with(camera_of(200), flash_of(bounds(0, 0), 5), 0)
+    is :left_out(:short_window(0, 5), _)
 }
 
 test "a flash has to last longer than its delay is in doubt" {
-  expect role_of(camera_of(9_000), flash_of(bounds(50, 70), 20)) is :left_out(:unsteady_flash, _)
-  expect role_of(camera_of(9_000), flash_of(bounds(50, 70), 21)) is :triggered_at(_)
+  expect role_with(camera_of(9_000), flash_of(bounds(50, 70), 20), 0)
+    is :left_out(:unsteady_flash, _)
+  expect role_with(camera_of(9_000), flash_of(bounds(50, 70), 21), 0) is :kept(_)
 }
 
 // Tries every delay of the flash against every delay of a row.
@@ -71,8 +73,9 @@ test "agrees with a search of every pair of triggers" (sizes: [Small; 8]) {
   }
 
   plan = make(Survey { flashes: [flash], cameras: [camera], ended: 0 })
-  if plan.roles[0] is :triggered_at(trigger) {
-    expect plan.firings[0] is some(firing) and always_works(camera, trigger, flash, firing.trigger)
+  if plan.roles[0] is :kept(cue) {
+    expect plan.firings[0] is some(firing)
+      and always_works(camera, cue.trigger, flash, firing.trigger)
   } else {
     expect plan.firings[0] is none
     for camera_at in -30..=0 {
@@ -93,7 +96,7 @@ fn fits_for_some_delays(camera: CameraTiming, flash: FlashTiming) -> Bool {
         }
 
         known_flash = FlashTiming { ..flash, delay: bounds(lit, lit + flash.jitter) }
-        if role_of(known_camera, known_flash) is :triggered_at(_) { return true }
+        if role_with(known_camera, known_flash, 0) is :kept(_) { return true }
       }
     }
   }
@@ -110,7 +113,7 @@ test "more tests may keep a camera exactly if some delays that are still possibl
   bottom = bounds(10 + 2 * readout - early, 10 + 2 * readout + jitter + late)
   for exposure in 1..=40 {
     camera = CameraTiming { flash: 0, top, bottom, jitter, exposure }
-    if role_of(camera, flash) is :left_out(_, advice) {
+    if role_with(camera, flash, 0) is :left_out(_, advice) {
       expect advice.may_more_tests_keep == fits_for_some_delays(camera, flash)
     }
   }
@@ -118,9 +121,9 @@ test "more tests may keep a camera exactly if some delays that are still possibl
 
 test "an exposure is advised up to the longest that a booth file allows" {
   longest = hardware.max_device_time
-  expect role_of(camera_of(1), flash_of(bounds(0, 0), longest - 330))
+  expect role_with(camera_of(1), flash_of(bounds(0, 0), longest - 330), 0)
     is :left_out(_, Advice { exposure: some(3_600_000_000), .. })
-  expect role_of(camera_of(1), flash_of(bounds(0, 0), longest - 329))
+  expect role_with(camera_of(1), flash_of(bounds(0, 0), longest - 329), 0)
     is :left_out(_, Advice { exposure: none, .. })
 }
 

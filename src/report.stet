@@ -74,8 +74,10 @@ pub fn triggers(rig: Rig, plan: Plan) -> Text {
   for i, camera in rig.cameras {
     flash_name = rig.flashes[camera.flash].name
     match plan.roles[i] {
-      :triggered_at(trigger) =>
-        cameras.push(["{cameras.size}", camera.name, flash_name, milliseconds(trigger)])
+      :kept(cue) => {
+        lit_by = rig.flashes[cue.flash].name
+        cameras.push(["{cameras.size}", camera.name, lit_by, milliseconds(cue.trigger)])
+      }
       :left_out(reason, advice) => {
         left_out.add("Left out {camera.name}: {explanation(reason, flash_name)}\n")
         left_out.add("  {suggestion(advice)}\n")

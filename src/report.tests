@@ -2,6 +2,7 @@
 // that's taken from the wrong place shows.
 import ./hardware { Camera, Flash, Span, Sweep }
 import ./measure { CameraTiming, FlashTiming }
+import ./plan { Cue }
 
 fn rig() -> Rig {
   flashes = ["spare", "key", "fill", "shaky"].map(name => Flash(name, 0, 0, 1, 0))
@@ -66,11 +67,11 @@ test "each camera is listed with its own flash, whether it gives a frame or is l
   ]
 
   roles: List<plan.Role> = [
-    :triggered_at(-31),
+    :kept(Cue { flash: 2, trigger: -31 }),
     :left_out(:unsteady_flash, Advice { may_more_tests_keep: true, exposure: none }),
-    :triggered_at(-32),
+    :kept(Cue { flash: 1, trigger: -32 }),
     :left_out(:short_window(44, 45), Advice { may_more_tests_keep: false, exposure: 46 }),
-    :triggered_at(-33),
+    :kept(Cue { flash: 1, trigger: -33 }),
   ]
 
   expect triggers(rig(), Plan { firings, roles, spare_reasons: List.filled(4, none) }) == """
@@ -104,7 +105,7 @@ fn rig_with_spares() -> Rig {
 }
 
 test "spares that are left out follow the cameras, in the file's order" {
-  var roles = List.filled(5, plan.Role.triggered_at(-31))
+  var roles = List.filled(5, plan.Role.kept(Cue { flash: 2, trigger: -31 }))
   roles[1] = :left_out(:unsteady_flash, Advice { may_more_tests_keep: true, exposure: none })
   spare_reasons: List<SpareReason?> = [none, none, none, none, :short_window(3, 54, 55), :unsteady]
   text = triggers(rig_with_spares(), Plan { firings: List.filled(6, none), roles, spare_reasons })

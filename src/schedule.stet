@@ -68,10 +68,10 @@ pub spec fn is_camera_ready(
   instant: Int,
   i: Int,
 ) -> Bool {
-  if survey.cameras.get(i) is some(camera) and plan.roles.get(i) is some(:triggered_at(trigger)) {
-    instant + trigger >= survey.ended
+  if survey.cameras.get(i) is some(camera) and plan.roles.get(i) is some(:kept(cue)) {
+    instant + cue.trigger >= survey.ended
       and if previous is some(before) {
-        instant + trigger >= before + trigger + camera.bottom.most + camera.exposure
+        instant + cue.trigger >= before + cue.trigger + camera.bottom.most + camera.exposure
       }
   } else {
     true
@@ -262,8 +262,8 @@ fn next_slot(
     invariant slot.instant >= lit_at and (slot.held_by is none) == (slot.instant == due)
     invariant every done in 0..i { is_camera_ready(survey, plan, previous, slot.instant, done) }
 
-    :triggered_at(trigger) = plan.roles[i] else continue
-    slot.wait_for(:camera(i), survey.ended - trigger)
+    :kept(cue) = plan.roles[i] else continue
+    slot.wait_for(:camera(i), survey.ended - cue.trigger)
     if previous is some(before) {
       slot.wait_for(:camera(i), before + camera.bottom.most + camera.exposure)
     }

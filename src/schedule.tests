@@ -103,8 +103,8 @@ fn Model.choice(self, flash: Size, instant: Int) -> Size? {
 }
 
 fn Model.camera_trigger(self, camera: Size) -> Int {
-  :triggered_at(trigger) = @plan.roles[camera] else panic("both cameras fit")
-  trigger
+  :kept(cue) = @plan.roles[camera] else panic("both cameras fit")
+  cue.trigger
 }
 
 // The first flash with nothing to fire, or else the first camera that's busy.

@@ -17,15 +17,15 @@ pub spec fn Frame.has_no_dark_band(self) -> Bool {
   }
 }
 
-// Whether the frame came from its camera, and from whichever of that camera's flash and its spares
-// fired, at their planned triggers, and was as that firing's `light` and `open` said.
+// Whether the frame came from its camera, and from whichever of its planned flash and that flash's
+// spares fired, at their planned triggers, and was as that firing's `light` and `open` said.
 pub spec fn Frame.keeps_promises(self, rig: Rig, survey: Survey, plan: Plan, slot: Slot) -> Bool {
   instant = slot.instant
   rig.cameras.get(@camera) is some(camera)
-    and plan.roles.get(@camera) is some(:triggered_at(trigger))
-    and camera.can_give(@sweep, instant + trigger)
+    and plan.roles.get(@camera) is some(:kept(cue))
+    and camera.can_give(@sweep, instant + cue.trigger)
     and any i, flash in rig.flashes {
-      survey.flash_of(i) == camera.flash
+      survey.flash_of(i) == cue.flash
         and slot.fires(survey, plan, i)
         and plan.firings.get(i) is some(some(firing))
         and flash.can_give(@light, instant + firing.trigger)
@@ -50,7 +50,7 @@ pub spec fn is_rig_ready(rig: Rig, survey: Survey, plan: Plan, slot: Slot) -> Bo
   are_flashes_charged(rig, survey, plan, slot)
     and plan.roles.size == rig.cameras.size
     and every i, role in plan.roles {
-      if role is :triggered_at(trigger) { slot.instant + trigger >= rig.true_idle_at()[i] }
+      if role is :kept(cue) { slot.instant + cue.trigger >= rig.true_idle_at()[i] }
     }
 }
 
@@ -71,9 +71,9 @@ pub spec fn is_in_step(rig: Rig, survey: Survey, plan: Plan, earlier: [Slot]) ->
       }
     }
     and every i, camera in survey.cameras {
-      if schedule.last_jump(earlier) is some(before) and plan.roles[i] is :triggered_at(trigger) {
+      if schedule.last_jump(earlier) is some(before) and plan.roles[i] is :kept(cue) {
         bottom_opened = rig.true_idle_at()[i] - camera.exposure
-        camera.bottom.least <= bottom_opened - (before + trigger) <= camera.bottom.most
+        camera.bottom.least <= bottom_opened - (before + cue.trigger) <= camera.bottom.most
       } else {
         rig.true_idle_at()[i] <= survey.ended
       }
@@ -93,8 +93,8 @@ pub spec fn could_shoot(rig: Rig, survey: Survey, plan: Plan, instant: Int, marg
     }
   }
     and every i, idle_at in rig.true_idle_at() {
-      if plan.roles.get(i) is some(:triggered_at(trigger)) {
-        instant + trigger >= max(idle_at + margin, survey.ended)
+      if plan.roles.get(i) is some(:kept(cue)) {
+        instant + cue.trigger >= max(idle_at + margin, survey.ended)
       }
     }
 }
@@ -105,7 +105,7 @@ spec fn is_exact_within(survey: Survey, plan: Plan, doubt: Int) -> Bool {
     if plan.firings[i] is not none { flash.delay.most - flash.delay.least <= doubt }
   }
     and every i, camera in survey.cameras {
-      if plan.roles[i] is :triggered_at(_) { camera.bottom.most - camera.bottom.least <= doubt }
+      if plan.roles[i] is :kept(_) { camera.bottom.most - camera.bottom.least <= doubt }
     }
 }
 
@@ -212,14 +212,13 @@ pub fn jump(edit rig: Rig, survey: ProofOnly<Survey>, plan: Plan, slot: Slot) ->
   claim every frame in result { frame.keeps_promises(rig, survey, plan, slot) }
   claim every i in 1..result.size { result[i - 1].camera < result[i].camera }
   claim every i, role in plan.roles {
-    (role is :triggered_at(_)) == any frame in result { frame.camera == i }
+    (role is :kept(_)) == any frame in result { frame.camera == i }
   }
 
   // A flash or spare is only fired in its turn, and for a camera that gives a frame.
   claim before Rig.fire(_, flash, _) {
-    slot.fires(survey, plan, flash) and any i, camera in (old rig).cameras {
-      camera.flash == survey.flash_of(flash) and plan.roles[i] is :triggered_at(_)
-    }
+    slot.fires(survey, plan, flash)
+      and any role in plan.roles { role.is_lit_by(survey.flash_of(flash)) }
   }
 
   claim every earlier: [Slot] {
@@ -234,7 +233,7 @@ pub fn jump(edit rig: Rig, survey: ProofOnly<Survey>, plan: Plan, slot: Slot) ->
   for camera, role in plan.roles {
     // The cameras that are still to come are free in time for their triggers.
     invariant every i in camera..plan.roles.size {
-      if plan.roles[i] is :triggered_at(at) { instant + at >= rig.true_idle_at()[i] }
+      if plan.roles[i] is :kept(next) { instant + next.trigger >= rig.true_idle_at()[i] }
     }
 
     invariant every i, other in plan.roles {
@@ -243,16 +242,16 @@ pub fn jump(edit rig: Rig, survey: ProofOnly<Survey>, plan: Plan, slot: Slot) ->
 
     // Those that are done will be free when the measurements say.
     invariant every i in 0..camera {
-      if plan.roles[i] is :triggered_at(at) {
+      if plan.roles[i] is :kept(done) {
         timing = survey.cameras[i]
         bottom_opened = rig.true_idle_at()[i] - timing.exposure
-        timing.bottom.least <= bottom_opened - (instant + at) <= timing.bottom.most
+        timing.bottom.least <= bottom_opened - (instant + done.trigger) <= timing.bottom.most
       }
     }
 
-    :triggered_at(trigger) = role else continue
-    light = lights[rig.cameras[camera].flash] else panic("a camera in the plan has a flash")
-    sweep = rig.expose(camera, instant + trigger)
+    :kept(cue) = role else continue
+    light = lights[cue.flash] else panic("a camera in the plan has a flash")
+    sweep = rig.expose(camera, instant + cue.trigger)
     frames.push(Frame { camera, sweep, light })
 
     // The bottom row opens last, and the top row closes first.

@@ -11,7 +11,7 @@ fn check_session(flashes: [Flash], cameras: [Camera], tests: Int, seed: Int) -> 
   var rig = Rig(flashes, cameras, seed)
   survey = measure.survey(edit rig, tests)
   triggers = plan.make(survey)
-  kept = List.filled_by(cameras.size, i => i).filter(i => triggers.roles[i] is :triggered_at(_))
+  kept = List.filled_by(cameras.size, i => i).filter(i => triggers.roles[i] is :kept(_))
   for slot in schedule.make(survey, triggers, [0, 0, 0]) {
     frames = jump(edit rig, proof_only(survey), triggers, slot)
     expect frames.map(frame => frame.camera) == kept
