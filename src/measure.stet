@@ -35,6 +35,7 @@ pub data CameraTiming {
   bottom: Bounds,
   jitter: DeviceTime,
   exposure: DeviceTime,
+  fallback: Size? = none,
 }
 
 // The lists are in the rig's order. By `ended`, the last test is over.
@@ -51,7 +52,11 @@ pub spec fn Survey.names_only_flashes(self) -> Bool {
     if spare.spare_for is some(flash) { flash < i and @flashes[flash].spare_for is none }
   }
     and every camera in @cameras {
-      camera.flash < @flashes.size and @flashes[camera.flash].spare_for is none
+      camera.flash < @flashes.size
+        and @flashes[camera.flash].spare_for is none
+        and if camera.fallback is some(other) {
+          other < @flashes.size and @flashes[other].spare_for is none
+        }
     }
 }
 
@@ -217,6 +222,7 @@ pub spec fn Survey.is_true_of(self, flashes: [Flash], cameras: [Camera]) -> Bool
         and @cameras[i].jitter == camera.jitter
         and @cameras[i].exposure == camera.exposure
         and @cameras[i].flash == camera.flash
+        and @cameras[i].fallback == camera.fallback
     }
 }
 
@@ -259,6 +265,7 @@ pub fn survey(edit rig: Rig, tests: TestCount) -> Survey {
       bottom: bench.cameras[i].bottom.bounds(),
       jitter: rig.cameras[i].jitter,
       exposure: rig.cameras[i].exposure,
+      fallback: rig.cameras[i].fallback,
     }),
     ended: bench.now,
   }

@@ -11,8 +11,9 @@ pub type Reason =
 // measurements, or none if no exposure that a camera can have would.
 pub data Advice { may_more_tests_keep: Bool, exposure: DeviceTime? }
 
-// A kept camera's part in each jump: the flash that lights it, and its own trigger.
-pub data Cue { flash: Size, trigger: Int }
+// A kept camera's part in each jump: the flash that lights it, and its own trigger. If that flash
+// is its fallback, `moved_for` is why it doesn't fit its own.
+pub data Cue { flash: Size, trigger: Int, moved_for: Reason? = none }
 
 pub type Role = kept(Cue) | left_out(Reason, Advice)
 
@@ -84,6 +85,7 @@ fn may_more_tests_keep(camera: CameraTiming, flash: FlashTiming) -> Bool {
 fn role_with(camera: CameraTiming, flash: FlashTiming, index: Size) -> Role {
   claim if result is :kept(cue) {
     cue.flash == index
+      and cue.moved_for is none
       and lights_the_instant(flash, flash_trigger(flash))
       and catches_the_light(camera, cue.trigger, flash, flash_trigger(flash))
   }
@@ -109,6 +111,17 @@ fn role_with(camera: CameraTiming, flash: FlashTiming, index: Size) -> Role {
   }
 
   :kept(Cue { flash: index, trigger: light.start - slack / 2 - window.start })
+}
+
+// A camera stays with its own flash if it fits that, and otherwise tries its fallback.
+fn role_of(camera: CameraTiming, flashes: [FlashTiming]) -> Role {
+  own = role_with(camera, flashes[camera.flash], camera.flash)
+  :left_out(reason, _) = own else return own
+  fallback = camera.fallback else return own
+  match role_with(camera, flashes[fallback], fallback) {
+    :kept(cue) => :kept(Cue { ..cue, moved_for: reason })
+    :left_out(_, _) => own
+  }
 }
 
 // The nearest trigger to a flash's own at which the spare fits.
@@ -267,7 +280,7 @@ pub spec fn Plan.is_safe_for(self, survey: Survey) -> Bool {
     and survey.names_only_flashes()
     and every i, camera in survey.cameras {
       if @roles[i] is :kept(cue) {
-        cue.flash == camera.flash
+        (cue.flash == camera.flash or camera.fallback == cue.flash)
           and @firings[cue.flash] is some(firing)
           and lights_the_instant(survey.flashes[cue.flash], firing.trigger)
           and catches_the_light(camera, cue.trigger, survey.flashes[cue.flash], firing.trigger)
@@ -308,12 +321,20 @@ fn flash_firings(survey: Survey, roles: [Role]) -> List<Firing?> {
 pub fn make(survey: Survey) -> Plan {
   proved require survey.names_only_flashes()
   claim result.is_safe_for(survey)
+
+  // A camera only moves if it can't fit its own flash, and is only left out if it fits neither.
   claim every i, camera in survey.cameras {
-    if result.roles[i] is :left_out(reason, advice) {
-      flash = survey.flashes[camera.flash]
-      cannot_fit(camera, flash)
-        and reason.is_true_of(camera, flash)
-        and advice.is_true_of(camera, flash)
+    own = survey.flashes[camera.flash]
+    match result.roles[i] {
+      :kept(cue) => if cue.moved_for is some(reason) {
+        camera.fallback == cue.flash and cannot_fit(camera, own) and reason.is_true_of(camera, own)
+      } else {
+        cue.flash == camera.flash
+      }
+      :left_out(reason, advice) => cannot_fit(camera, own)
+        and reason.is_true_of(camera, own)
+        and advice.is_true_of(camera, own)
+        and if camera.fallback is some(other) { cannot_fit(camera, survey.flashes[other]) }
     }
   }
 
@@ -348,8 +369,7 @@ pub fn make(survey: Survey) -> Plan {
     }
   }
 
-  roles =
-    survey.cameras.map(camera => role_with(camera, survey.flashes[camera.flash], camera.flash))
+  roles = survey.cameras.map(camera => role_of(camera, survey.flashes))
   var firings = flash_firings(survey, roles)
   tightest = tightest_cameras(survey, roles)
   var spare_reasons: List<SpareReason?> = List.filled(survey.flashes.size, none)

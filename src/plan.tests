@@ -37,14 +37,12 @@ test "a flash's window is the intersection of its cameras', and an unused flash 
 }
 
 test "a camera whose top closes before its bottom opens has no window" {
-  expect role_with(camera_of(200), flash_of(bounds(0, 0), 5), 0)
-    is :left_out(:short_window(0, 5), _)
+  expect role_of(camera_of(200), [flash_of(bounds(0, 0), 5)]) is :left_out(:short_window(0, 5), _)
 }
 
 test "a flash has to last longer than its delay is in doubt" {
-  expect role_with(camera_of(9_000), flash_of(bounds(50, 70), 20), 0)
-    is :left_out(:unsteady_flash, _)
-  expect role_with(camera_of(9_000), flash_of(bounds(50, 70), 21), 0) is :kept(_)
+  expect role_of(camera_of(9_000), [flash_of(bounds(50, 70), 20)]) is :left_out(:unsteady_flash, _)
+  expect role_of(camera_of(9_000), [flash_of(bounds(50, 70), 21)]) is :kept(_)
 }
 
 // Tries every delay of the flash against every delay of a row.
@@ -96,7 +94,7 @@ fn fits_for_some_delays(camera: CameraTiming, flash: FlashTiming) -> Bool {
         }
 
         known_flash = FlashTiming { ..flash, delay: bounds(lit, lit + flash.jitter) }
-        if role_with(known_camera, known_flash, 0) is :kept(_) { return true }
+        if role_of(known_camera, [known_flash]) is :kept(_) { return true }
       }
     }
   }
@@ -113,7 +111,7 @@ test "more tests may keep a camera exactly if some delays that are still possibl
   bottom = bounds(10 + 2 * readout - early, 10 + 2 * readout + jitter + late)
   for exposure in 1..=40 {
     camera = CameraTiming { flash: 0, top, bottom, jitter, exposure }
-    if role_with(camera, flash, 0) is :left_out(_, advice) {
+    if role_of(camera, [flash]) is :left_out(_, advice) {
       expect advice.may_more_tests_keep == fits_for_some_delays(camera, flash)
     }
   }
@@ -121,9 +119,9 @@ test "more tests may keep a camera exactly if some delays that are still possibl
 
 test "an exposure is advised up to the longest that a booth file allows" {
   longest = hardware.max_device_time
-  expect role_with(camera_of(1), flash_of(bounds(0, 0), longest - 330), 0)
+  expect role_of(camera_of(1), [flash_of(bounds(0, 0), longest - 330)])
     is :left_out(_, Advice { exposure: some(3_600_000_000), .. })
-  expect role_with(camera_of(1), flash_of(bounds(0, 0), longest - 329), 0)
+  expect role_of(camera_of(1), [flash_of(bounds(0, 0), longest - 329)])
     is :left_out(_, Advice { exposure: none, .. })
 }
 
@@ -183,4 +181,23 @@ test "a spare that fills the window is left out if it would then miss the instan
   plan = make(Survey { flashes, cameras: [camera_of(337)], ended: 0 })
   expect plan.firings[0]?.open == Span { start: -2, end: 5 } and plan.firings[1] is none
   expect plan.spare_reasons[1] == :short_window(0, 7, 7)
+}
+
+fn with_fallback(camera: CameraTiming, fallback: Size) -> CameraTiming {
+  CameraTiming { ..camera, fallback }
+}
+
+test "a camera moves only if it fits its fallback and not its own flash, to the microsecond" {
+  flashes = [flash_of(bounds(0, 0), 200), flash_of(bounds(0, 0), 100)]
+  cameras = [530, 529, 430, 429].map(exposure => with_fallback(camera_of(exposure), 1))
+  plan = make(Survey { flashes, cameras, ended: 0 })
+  expect plan.roles[..3] == [
+    :kept(Cue { flash: 0, trigger: -1_429 }),
+    :kept(Cue { flash: 1, trigger: -1_428, moved_for: :short_window(199, 200) }),
+    :kept(Cue { flash: 1, trigger: -1_379, moved_for: :short_window(100, 200) }),
+  ]
+
+  expect plan.roles[3] is :left_out(:short_window(99, 200), _)
+  expect plan.firings[0]?.open == Span { start: -99, end: 101 }
+  expect plan.firings[1]?.open == Span { start: -49, end: 51 }
 }

@@ -70,31 +70,34 @@ pub fn triggers(rig: Rig, plan: Plan) -> Text {
     }
   }
 
-  var cameras: List<List<Text>> = [["frame", "camera", "flash", "trigger"]], left_out = ""
+  var cameras: List<List<Text>> = [["frame", "camera", "flash", "trigger"]], notes = ""
   for i, camera in rig.cameras {
-    flash_name = rig.flashes[camera.flash].name
+    own_flash = rig.flashes[camera.flash].name
     match plan.roles[i] {
       :kept(cue) => {
         lit_by = rig.flashes[cue.flash].name
         cameras.push(["{cameras.size}", camera.name, lit_by, milliseconds(cue.trigger)])
+        if cue.moved_for is some(reason) {
+          notes.add("Moved {camera.name} to flash {lit_by}: {explanation(reason, own_flash)}\n")
+        }
       }
       :left_out(reason, advice) => {
-        left_out.add("Left out {camera.name}: {explanation(reason, flash_name)}\n")
-        left_out.add("  {suggestion(advice)}\n")
+        notes.add("Left out {camera.name}: {explanation(reason, own_flash)}\n")
+        notes.add("  {suggestion(advice)}\n")
       }
     }
   }
 
   for i, spare in rig.flashes {
     reason = plan.spare_reasons[i] else continue
-    left_out.add("Left out spare {spare.name}: {spare_explanation(reason, rig)}\n")
+    notes.add("Left out spare {spare.name}: {spare_explanation(reason, rig)}\n")
   }
 
   "\nTriggers in ms, counted from the instant\n\n"
     + unicode.format_table(flashes, [:left, :right, :right, :right])
     + "\n"
     + unicode.format_table(cameras, [:right, :left, :left, :right])
-    + if left_out.is_empty() { "" } else { "\n{left_out}" }
+    + if notes.is_empty() { "" } else { "\n{notes}" }
 }
 
 fn spare_names(rig: Rig, spares: [Size]) -> Text {

@@ -19,8 +19,11 @@ fn check_session(flashes: [Flash], cameras: [Camera], tests: Int, seed: Int) -> 
       expect frame.light.start <= slot.instant < frame.light.end
       for row in 0..7 { expect frame.sweep.row_span(row, 7).covers(frame.light) }
 
-      own = cameras[frame.camera].flash
-      fired = slot.spares.first_where(spare => flashes[spare].spare_for == own) else own
+      camera = cameras[frame.camera]
+      :kept(cue) = triggers.roles[frame.camera] else panic("it gave a frame")
+      lit_by = if cue.moved_for is none { some(camera.flash) } else { camera.fallback }
+      expect lit_by == cue.flash
+      fired = slot.spares.first_where(spare => flashes[spare].spare_for == lit_by) else cue.flash
       expect frame.light.length() == flashes[fired].duration
       firing = triggers.firings[fired] else panic("its flash fired")
       expect around(slot.instant, firing.light).covers(frame.light)
@@ -60,6 +63,24 @@ test "every row catches the whole of a spare's light, in rigs that barely fit" (
   }
 
   cameras = camera_sizes.map(n => Camera("c", 0, n[0] % 2, n[1] * 9, n[2], n[3], n[4] * 4 + 1))
+  _ = check_session(flashes, cameras, Int(tests) + 1, seed)
+}
+
+test "every row of a moved camera catches the whole of its fallback, or of that flash's spare" (
+  flash_sizes: [[Tiny; 4]; 2],
+  spare_sizes: List<[Tiny; 5]>,
+  camera_sizes: List<[Tiny; 5]>,
+  tests: u8,
+  seed: Int,
+) {
+  var flashes = flash_sizes.map(n => Flash("f", n[0], n[1], n[2] * 3 + 1, n[3] * 90))
+  for n in spare_sizes {
+    flashes.push(Flash("s", n[0] * 20, n[1], n[2] * 2 + 1, n[3] * 30, spare_for: n[4] % 2))
+  }
+
+  cameras = camera_sizes.map(
+    n => Camera("c", 0, n[0] % 2, n[1] * 9, n[2], n[3], n[4] * 4 + 1, fallback: 1 - n[0] % 2)
+  )
   _ = check_session(flashes, cameras, Int(tests) + 1, seed)
 }
 
