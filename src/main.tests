@@ -432,18 +432,30 @@ table Unit | micros: Int {
   huge     | 100_000_000
 }
 
-data DrawnBooth { unit: Unit, flash: [Few; 3], camera: [Few; 4] }
+data DrawnBooth { unit: Unit, flash: [Few; 3], camera: [Few; 4], fallback: [Few; 3]? }
 
 fn DrawnBooth.exposure(self) -> Text { "{(4 * @camera[3] + 1) * @unit.micros}us" }
+
+fn DrawnBooth.flash_line(self, name: Str, n: [Few; 3]) -> Text {
+  unit = @unit.micros
+  "flash {name} delay={n[0] * unit}us jitter={n[1] / 2 * unit}us duration={(n[2] + 1) * unit}us recharge=0s"
+}
 
 // The camera that's drawn comes second, on the second flash, so another's advice wouldn't pass.
 fn DrawnBooth.text(self, exposure: Str) -> Text {
   unit = @unit.micros
+  (fill_line, setting) = if @fallback is some(n) {
+    (@flash_line("fill", n), "fallback=fill")
+  } else {
+    ("", "")
+  }
+
   """
     flash spare delay=60us jitter=10us duration=800us recharge=1s
-    flash key delay={@flash[0] * unit}us jitter={@flash[1] / 2 * unit}us duration={(@flash[2] + 1) * unit}us recharge=0s
+    {@flash_line("key", @flash)}
+    {fill_line}
     camera other angle=0 flash=spare delay=50ms jitter=2ms readout=20ms exposure=1ms
-    camera drawn angle=9 flash=key delay={@camera[0] * unit}us jitter={@camera[1] * unit}us readout={@camera[2] * unit}us exposure={exposure}
+    camera drawn angle=9 flash=key {setting} delay={@camera[0] * unit}us jitter={@camera[1] * unit}us readout={@camera[2] * unit}us exposure={exposure}
     """
 }
 
@@ -486,6 +498,38 @@ test "if more tests can't keep a camera, other seeds and numbers of tests don't"
     for tests in [1, 64, 1_000] {
       expect advice_printed(text, "--tests {tests} --seed {other_seed}") is not none
     }
+  })
+}
+
+test "the advised exposure is the shortest that fits either flash" with scenarios {
+  text = """
+    flash key delay=100us jitter=0us duration=2ms recharge=2s
+    flash fill delay=60us jitter=0us duration=600us recharge=3s
+    camera side angle=90 flash=key fallback=fill delay=50ms jitter=0us readout=4ms exposure=4.5ms
+    """
+
+  with_booth(text, () => {
+    expect run_command("booth").stdout.ends_with("""
+      Left out side: its rows are surely all open for 0.500 ms, and flash key needs 2.000 ms
+        More tests can't keep it. It would fit with exposure=4.600ms
+
+      """)
+
+    scenarios.write_file("booth", text.replace("4.5ms", "4.600ms"))
+    expect run_command("booth").stdout.contains("Moved side to flash fill:")
+    scenarios.write_file("booth", text.replace("4.5ms", "4.599ms"))
+    expect run_command("booth").exit_code == 1
+  })
+}
+
+test "more tests may keep a camera that could only ever fit its fallback" with scenarios {
+  text = "flash long delay=60us jitter=10us duration=20ms recharge=2.5s\n"
+    + webcam_booth.replace("flash=key", "flash=long fallback=key")
+
+  with_booth(text, () => {
+    expect run_command("booth").stdout
+      .contains("flash long needs 20.010 ms\n  More tests may keep it.")
+    expect run_command("booth --tests 1000").stdout.contains("Moved webcam to flash key:")
   })
 }
 

@@ -7,9 +7,21 @@ pub type Reason =
   | unsteady_flash                      // Its flash might be dark at the instant.
   | short_window(has: Int, needs: Int)  // Its rows aren't all surely open for long enough.
 
-// What would keep a camera that's left out. `exposure` is the shortest that would with today's
-// measurements, or none if no exposure that a camera can have would.
+// What would keep a camera that's left out, with its own flash or its fallback. `exposure` is the
+// shortest that would with today's measurements, or none if no exposure that a camera can have
+// would.
 pub data Advice { may_more_tests_keep: Bool, exposure: DeviceTime? }
+
+// The advice for a camera that may use either of two flashes, given the advice for each.
+fn Advice.best_with(self, other: Advice) -> Advice {
+  exposure = if @exposure is some(a) and other.exposure is some(b) {
+    some(min(a, b))
+  } else {
+    @exposure else other.exposure
+  }
+
+  Advice { may_more_tests_keep: @may_more_tests_keep or other.may_more_tests_keep, exposure }
+}
 
 // A kept camera's part in each jump: the flash that lights it, and its own trigger. If that flash
 // is its fallback, `moved_for` is why it doesn't fit its own.
@@ -93,7 +105,7 @@ fn role_with(camera: CameraTiming, flash: FlashTiming, index: Size) -> Role {
   claim if result is :left_out(reason, advice) {
     cannot_fit(camera, flash)
       and reason.is_true_of(camera, flash)
-      and advice.is_true_of(camera, flash)
+      and advice.is_true_of(camera, flash, flash)
   }
 
   may_keep = may_more_tests_keep(camera, flash)
@@ -116,11 +128,11 @@ fn role_with(camera: CameraTiming, flash: FlashTiming, index: Size) -> Role {
 // A camera stays with its own flash if it fits that, and otherwise tries its fallback.
 fn role_of(camera: CameraTiming, flashes: [FlashTiming]) -> Role {
   own = role_with(camera, flashes[camera.flash], camera.flash)
-  :left_out(reason, _) = own else return own
+  :left_out(reason, advice) = own else return own
   fallback = camera.fallback else return own
   match role_with(camera, flashes[fallback], fallback) {
     :kept(cue) => :kept(Cue { ..cue, moved_for: reason })
-    :left_out(_, _) => own
+    :left_out(_, other) => :left_out(reason, advice.best_with(other))
   }
 }
 
@@ -199,16 +211,31 @@ pub spec fn Reason.is_true_of(self, camera: CameraTiming, flash: FlashTiming) ->
   }
 }
 
-// Whether the advice is the right one, by the measurements and the data sheets.
-pub spec fn Advice.is_true_of(self, camera: CameraTiming, flash: FlashTiming) -> Bool {
+// Whether the camera would fit the flash if only their jitter were left in doubt.
+pub spec fn fits_at_best(camera: CameraTiming, flash: FlashTiming) -> Bool {
   readout = max(camera.bottom.least - camera.top.most + camera.jitter, 0)
-  needed_at_best = readout + camera.jitter + flash.duration + flash.jitter
+  flash.jitter < flash.duration
+    and camera.exposure >= readout + camera.jitter + flash.duration + flash.jitter
+}
+
+// Whether the camera would fit the flash with this exposure, and today's measurements.
+pub spec fn fits_with(camera: CameraTiming, flash: FlashTiming, exposure: Int) -> Bool {
   light_doubt = flash.delay.most - flash.delay.least
   row_doubt = last_opening(camera, 0) - min(camera.top.least, camera.bottom.least)
-  needed_today = row_doubt + flash.duration + light_doubt
-  @may_more_tests_keep == (flash.jitter < flash.duration and camera.exposure >= needed_at_best)
-    and (@exposure is not none) == (light_doubt < flash.duration and needed_today <= 3_600_000_000)
-    and if @exposure is some(exposure) { exposure == needed_today and exposure > camera.exposure }
+  light_doubt < flash.duration and exposure >= row_doubt + flash.duration + light_doubt
+}
+
+// Whether the advice is the right one for a camera that may use either flash, by the measurements
+// and the data sheets. With no fallback, both are its own.
+pub spec fn Advice.is_true_of(self, camera: CameraTiming, a: FlashTiming, b: FlashTiming) -> Bool {
+  @may_more_tests_keep == (fits_at_best(camera, a) or fits_at_best(camera, b))
+    and if @exposure is some(exposure) {
+      exposure > camera.exposure
+        and (fits_with(camera, a, exposure) or fits_with(camera, b, exposure))
+        and not (fits_with(camera, a, exposure - 1) or fits_with(camera, b, exposure - 1))
+    } else {
+      not (fits_with(camera, a, 3_600_000_000) or fits_with(camera, b, 3_600_000_000))
+    }
 }
 
 // When the last row may open, and when the first may close.
@@ -325,6 +352,7 @@ pub fn make(survey: Survey) -> Plan {
   // A camera only moves if it can't fit its own flash, and is only left out if it fits neither.
   claim every i, camera in survey.cameras {
     own = survey.flashes[camera.flash]
+    other = survey.flashes[camera.fallback else camera.flash]
     match result.roles[i] {
       :kept(cue) => if cue.moved_for is some(reason) {
         camera.fallback == cue.flash and cannot_fit(camera, own) and reason.is_true_of(camera, own)
@@ -332,9 +360,9 @@ pub fn make(survey: Survey) -> Plan {
         cue.flash == camera.flash
       }
       :left_out(reason, advice) => cannot_fit(camera, own)
+        and cannot_fit(camera, other)
         and reason.is_true_of(camera, own)
-        and advice.is_true_of(camera, own)
-        and if camera.fallback is some(other) { cannot_fit(camera, survey.flashes[other]) }
+        and advice.is_true_of(camera, own, other)
     }
   }
 
@@ -403,7 +431,7 @@ pub proof fn no_tests_keep_a_hopeless_camera(
   }
 }
 
-// With the same measurements of a camera and its flash, the exposures that keep it are just those
+// With the same measurements of a camera and its flashes, the exposures that keep it are just those
 // from the advised one up. If none is advised, none keeps it.
 pub proof fn the_advised_exposure_is_the_shortest(
   survey: Survey,

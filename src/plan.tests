@@ -201,3 +201,22 @@ test "a camera moves only if it fits its fallback and not its own flash, to the 
   expect plan.firings[0]?.open == Span { start: -99, end: 101 }
   expect plan.firings[1]?.open == Span { start: -49, end: 51 }
 }
+
+test "the advice for a camera with a fallback is the better of what each flash needs" {
+  short = flash_of(bounds(0, 0), 100)
+  long = flash_of(bounds(0, 0), 200)
+  shaky = flash_of(bounds(0, 20), 20, jitter: 20)
+  endless = flash_of(bounds(0, 0), hardware.max_device_time)
+  (first, second, advice) = each(
+    (short, long, Advice { may_more_tests_keep: true, exposure: 430 }),
+    (short, short, Advice { may_more_tests_keep: true, exposure: 430 }),
+    (long, shaky, Advice { may_more_tests_keep: false, exposure: 530 }),
+    (long, endless, Advice { may_more_tests_keep: false, exposure: 530 }),
+    (shaky, endless, Advice { may_more_tests_keep: false, exposure: none }),
+  )
+
+  for flashes in [[first, second], [second, first]] {
+    expect role_of(with_fallback(camera_of(429), 1), flashes) is :left_out(_, found)
+      and found == advice
+  }
+}
