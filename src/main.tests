@@ -1226,6 +1226,51 @@ test "falling back on a spare exits with 2 and gives the line" with scenarios {
   })
 }
 
+// Three flashes of different lengths, and cameras that each fit some of them.
+fn booth_with_fallbacks(cameras: [[Few; 5]], has_fallbacks: Bool) -> Text {
+  var text: Text = """
+    flash f0 delay=100us jitter=30us duration=3ms recharge=2s
+    flash f1 delay=900us jitter=10us duration=1.5ms recharge=3s
+    flash f2 delay=60us jitter=20us duration=300us recharge=1s
+    spare extra for=f2 delay=200us jitter=20us duration=900us recharge=1s
+    jump guest at=0s
+
+    """
+
+  for i, n in cameras {
+    text.add("camera c{i} angle={50 * n[0]} flash=f{n[1] % 3} delay=50ms jitter={n[2] * 20}us ")
+    text.add("readout=4ms exposure={4_000 + n[3] * 700}us")
+    if has_fallbacks and n[4] % 3 != n[1] % 3 { text.add(" fallback=f{n[4] % 3}") }
+    text.add("\n")
+  }
+
+  text
+}
+
+// The name, flash and trigger of each camera that gives a frame.
+fn frame_rows(printed: Str) -> List<Text> {
+  rows = printed.cut_text("\nframe  camera").1 else panic("every report has this table")
+  rows.cut_text("\n\n").0.lines()[1..].map(row => row.words().list()[1..].join(" "))
+}
+
+test "fallbacks change no measurement, and only add the cameras that are said to move" (
+  cameras: List<[Few; 5]>,
+  more_tests: u8,
+  seed: Int,
+) with scenarios {
+  options = "--tests {20 + Int(more_tests)} --seed {seed}"
+  with_booth(booth_with_fallbacks(cameras, true), () => {
+    scenarios.write_file("plain", booth_with_fallbacks(cameras, false))
+    found = run_command("booth {options}").stdout
+    plain = run_command("plain {options}").stdout
+    expect found.cut_text("Triggers").0 == plain.cut_text("Triggers").0
+
+    stayed = frame_rows(found).filter(row => not found.contains("Moved {row.cut(' ').0} to"))
+    expect stayed == frame_rows(plain)
+    expect frame_rows(found).size + found.count("Left out c") == cameras.size
+  })
+}
+
 fn saved(path: Str) -> gif_reader.Pictures {
   gif_reader.decode(read_file_bytes(path) else panic("{path} wasn't saved"))
 }
@@ -1257,6 +1302,26 @@ test "a frame that's lit by a spare has no dark band, and shows the same instant
     frames = saved("a/2-bo-orbit.gif").pixels
     expect frames == saved("b/2-bo-orbit.gif").pixels
     expect frames.all(frame => not frame.has(colors.black))
+  })
+}
+
+test "a moved camera's frame is in its place, just as if its line had named that flash"
+    with scenarios {
+  // The moved camera would have a dark band under its own flash.
+  text = "flash long delay=9ms jitter=0us duration=20ms recharge=1s\n"
+    + steady_booth.replace("exposure=10ms", "exposure=21ms")
+
+  with_booth(text.replace("90  flash=key", "90 flash=long fallback=key"), () => {
+    expect run_command("booth --out a --width 8 --height 10").stdout.contains("Moved slow to")
+    scenarios.write_file("plain", text)
+    expect run_command("plain --out b --width 8 --height 10").exit_code == 0
+
+    for name in ["1-ann-orbit", "1-ann-sheet", "2-bo-orbit", "2-bo-sheet"] {
+      expect saved("a/{name}.gif").pixels == saved("b/{name}.gif").pixels
+    }
+
+    frames = saved("a/2-bo-orbit.gif").pixels
+    expect Set.of(frames).size == 3 and frames.all(frame => not frame.has(colors.black))
   })
 }
 
