@@ -33,6 +33,10 @@ pub spec fn has_setting(words: [[u8]], key: [u8], value: [u8]) -> Bool {
   any word in words { word.cut('=').0 == key and word.cut('=').1 == some(value) }
 }
 
+pub spec fn has_key(words: [[u8]], key: [u8]) -> Bool {
+  any word in words { word.cut('=').0 == key }
+}
+
 // Whether the camera has the name, the flash and any fallback that this line gives it.
 pub spec fn is_camera_of(line: [u8], camera: Camera, flashes: [Flash]) -> Bool {
   words = words_of(line)
@@ -42,6 +46,8 @@ pub spec fn is_camera_of(line: [u8], camera: Camera, flashes: [Flash]) -> Bool {
     and has_setting(words[2..], "flash", flashes[camera.flash].name)
     and if camera.fallback is some(other) {
       other < flashes.size and has_setting(words[2..], "fallback", flashes[other].name)
+    } else {
+      not has_key(words[2..], "fallback")
     }
 }
 
@@ -66,6 +72,10 @@ type Settings { line_number: Int, unread: Map<Text, Text> }
 fn Settings.parse(line_number: Int, words: [Str]) -> Settings {
   claim if succeeds {
     every key, value in result.unread { has_setting(words, key, value) }
+  }
+
+  claim if succeeds {
+    every word in words { result.unread.has(word.cut('=').0) }
   }
 
   var settings = Settings { line_number, unread: Map() }
@@ -131,6 +141,8 @@ fn read_camera(
       and if result.fallback is some(other) {
         (old settings).unread.get("fallback") is some(other_name)
           and flash_indexes.get(other_name) == other
+      } else {
+        not (old settings).unread.has("fallback")
       }
   }
 

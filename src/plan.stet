@@ -98,6 +98,7 @@ fn role_with(camera: CameraTiming, flash: FlashTiming, index: Size) -> Role {
   claim if result is :kept(cue) {
     cue.flash == index
       and cue.moved_for is none
+      and is_centered_on(camera, cue.trigger, flash)
       and lights_the_instant(flash, flash_trigger(flash))
       and catches_the_light(camera, cue.trigger, flash, flash_trigger(flash))
   }
@@ -254,10 +255,24 @@ pub spec fn spare_fits(spare: FlashTiming, trigger: Int, open: Span) -> Bool {
     and trigger + spare.delay.most + spare.duration <= open.end
 }
 
+// The trigger that a flash gets, whichever cameras it lights.
+pub spec fn centered_trigger(flash: FlashTiming) -> Int {
+  -flash.delay.most - (flash.duration - 1 - (flash.delay.most - flash.delay.least)) / 2
+}
+
+// Whether the camera has as much time to spare after the flash's light as before it, or a
+// microsecond more.
+pub spec fn is_centered_on(camera: CameraTiming, trigger: Int, flash: FlashTiming) -> Bool {
+  lead = centered_trigger(flash) + flash.delay.least - last_opening(camera, trigger)
+  tail =
+    first_closing(camera, trigger) - (centered_trigger(flash) + flash.delay.most + flash.duration)
+  0 <= tail - lead <= 1
+}
+
 // Whether the spare fits at this trigger, and at none that's nearer to the one it would get as a
 // flash.
 pub spec fn is_nearest_fit(spare: FlashTiming, trigger: Int, open: Span) -> Bool {
-  own = -spare.delay.most - (spare.duration - 1 - (spare.delay.most - spare.delay.least)) / 2
+  own = centered_trigger(spare)
   spare_fits(spare, trigger, open) and every other: Int {
     if spare_fits(spare, other, open) { (trigger - own).abs() <= (other - own).abs() }
   }
@@ -366,6 +381,15 @@ pub fn make(survey: Survey) -> Plan {
     }
   }
 
+  // No other camera affects a kept camera's trigger, or its flash's.
+  claim every i, camera in survey.cameras {
+    if result.roles[i] is :kept(cue) {
+      result.firings[cue.flash] is some(firing)
+        and firing.trigger == centered_trigger(survey.flashes[cue.flash])
+        and is_centered_on(camera, cue.trigger, survey.flashes[cue.flash])
+    }
+  }
+
   // `open` is all of the time that's sure: one of the flash's cameras sets each of its ends.
   claim every flash, planned in result.firings {
     if planned is some(firing) {
@@ -447,5 +471,27 @@ pub proof fn the_advised_exposure_is_the_shortest(
       (new_plan.roles[index] is :kept(_))
         == (advice.exposure is some(shortest) and exposure >= shortest)
     }
+  }
+}
+
+// With the same measurements, a camera that's kept without any fallbacks is kept with them, with
+// the same flash and trigger, and that flash has the same trigger too.
+pub proof fn a_fallback_costs_no_camera(survey: Survey, plain: Survey, index: Size) {
+  require index < survey.cameras.size, index < plain.cameras.size
+  require plain.cameras[index] == CameraTiming { ..survey.cameras[index], fallback: none }
+  require plain.flashes == survey.flashes, survey.names_only_flashes(), plain.names_only_flashes()
+  claim if make(survey) returns plan and make(plain) returns plain_plan {
+    if plain_plan.roles[index] is :kept(cue) {
+      plan.roles[index] == :kept(cue)
+        and plan.firings[cue.flash]?.trigger == plain_plan.firings[cue.flash]?.trigger
+    }
+  }
+
+  // The triggers that work without a fallback show that the camera fits its own flash.
+  if make(plain) returns plain_plan and plain_plan.roles[index] is :kept(cue) {
+    flash = survey.flashes[cue.flash]
+    prove lights_the_instant(flash, centered_trigger(flash))
+      and catches_the_light(survey.cameras[index], cue.trigger, flash, centered_trigger(flash))
+    prove not cannot_fit(survey.cameras[index], flash)
   }
 }
