@@ -260,6 +260,8 @@ fn next_slot(
   spec lit_at = slot.instant
   for i, camera in survey.cameras {
     invariant slot.instant >= lit_at and (slot.held_by is none) == (slot.instant == due)
+
+    // Waiting longer for one camera leaves the earlier ones ready.
     invariant every done in 0..i { is_camera_ready(survey, plan, previous, slot.instant, done) }
 
     :kept(cue) = plan.roles[i] else continue
@@ -358,6 +360,8 @@ pub fn make(survey: Survey, plan: Plan, dues: [Int]) -> List<Slot> {
     invariant slots.size == number and are_ready_times(survey, plan, slots, ready_at)
 
     var slot = next_slot(survey, plan, teams, ready_at, slots, survey.ended + due)
+
+    // Going by `ready_at` picks just the flashes and spares whose turn it is.
     prove every i in 0..teams.size {
       is_first_ready(survey, plan, ready_at, slot.instant, i)
         == has_the_turn(survey, plan, slots, slot.instant, i)
