@@ -24,7 +24,8 @@ It prints the measurements, the triggers and the timetable. Among them are these
 The line under a camera that's left out says what would keep it. "May" means that it would fit for
 some delays that the measurements still allow, so a higher `--tests` is worth a try. The exposure is
 the shortest that keeps it with the same options, and can be pasted into the booth file. There's
-none if the flash is too unsteady, or if it would be over 3600 s.
+none if the flash is too unsteady, or if it would be over 3600 s. For a camera with a fallback, the
+advice goes by whichever of its two flashes does better.
 
 Open tmp/pictures/1-bride-orbit.gif in a browser to circle the first jump. 1-bride-sheet.gif has the
 same frames side by side.
@@ -40,10 +41,12 @@ It exits with 0 if any camera fits, 1 if none does, 2 for bad input, and 3 if it
 
 ## The booth file
 
-    # Every setting is required. A flash has to come before its spares and cameras.
+    # Every setting but fallback is required. A flash has to come before the lines that name it.
     flash  key    delay=60us jitter=10us duration=800us recharge=2.5s
     spare  key-2  for=key delay=300us jitter=20us duration=900us recharge=3s
+    flash  fill   delay=60us jitter=10us duration=600us recharge=3s
     camera front  angle=0 flash=key delay=52ms jitter=150us readout=3.5ms exposure=8ms
+    camera side   angle=90 flash=key fallback=fill delay=50ms jitter=0us readout=4ms exposure=4.7ms
     jump   bride  at=5s
 
 | Setting | Meaning |
@@ -52,6 +55,7 @@ It exits with 0 if any camera fits, 1 if none does, 2 for bad input, and 3 if it
 | `jitter` | How much later than that it may be, on any one occasion |
 | `duration`, `recharge` | How long the flash is alight, and how long it then needs |
 | `for` | The flash that a spare stands beside |
+| `fallback` | A flash for the camera to move to if it doesn't fit its own. It can't be a spare, or the camera's own flash |
 | `readout` | From the top row opening to the bottom row opening |
 | `exposure` | How long each row stays open |
 | `angle` | The camera's place on the ring, in degrees from 0 to 359.999 |
@@ -86,28 +90,55 @@ flash's "all rows open". In each jump, the flash fires if it's ready, and otherw
 ready spares in the file does. If none is ready, the jump waits for whichever is ready first. Spares
 are tested like flashes, so they may lengthen the tests, but they cost nothing else.
 
+## Fallbacks
+A camera that's left out puts a gap in the orbit, though it might fit a shorter flash nearby. If its
+line names a `fallback`, it moves to that flash when it fits that and not its own.
+
+    tmp/frozen-moment examples/fallback.booth --out tmp/pictures
+
+Among the lines that it prints are these:
+
+    frame  camera  flash  trigger
+        1  front   key    -57.818
+        2  side    fill   -54.551
+        3  back    key    -76.163
+
+    Moved side to flash fill: its rows are surely all open for 0.865 ms, and flash key needs 2.020 ms
+    Left out phone: its rows are surely all open for 0.000 ms, and flash key needs 2.020 ms
+      More tests can't keep it. It would fit with exposure=6.762ms
+
+Every camera is tested with its own flash. Once it has moved, it counts as its fallback's camera, so
+it can narrow that flash's "all rows open", rule out one of its spares, or make jumps wait for it.
+A camera that fits neither is left out. Its line speaks of its own flash, but the advice counts
+both: with 6.762 ms, phone would move to fill.
+
 ## What's proved
 These hold for every booth and any jitter, in the simulation. They're about runs that finish: that
 the program never panics isn't proved.
-- If a booth file is accepted, each of its cameras is in the booth once, with the flash that its
-  line names. The cameras are sorted by angle and the jumps by time, and sorting doesn't reorder
-  ties. Each spare is for an earlier flash, and no camera or spare names a spare.
+- If a booth file is accepted, each of its cameras is in the booth once, with the flash and any
+  fallback that its line names. The cameras are sorted by angle and the jumps by time, and sorting
+  doesn't reorder ties. Each spare is for an earlier flash, no camera or spare names a spare, and no
+  camera falls back on its own flash.
 - The measured bounds always contain each device's real delays. Until a camera's delay is known
   exactly, one of any two tests that are aimed at it can narrow the bounds, if the jitter falls
   right.
-- Every row of every frame is open for the whole of its own camera's flash, or of the spare that
-  fires in its place, and that light is on at the jump's instant. A jump fires no flash whose
-  cameras are all left out, nor any of that flash's spares.
+- Every row of every frame is open for the whole of its camera's flash (the fallback, if it has
+  moved), or of the spare that fires in its place, and that light is on at the jump's instant. A
+  jump fires no flash whose cameras are all left out or moved away, nor any of that flash's spares.
 - Each light falls in the plan's "light falls in", and all of its cameras' rows are open throughout
   "all rows open". Both are exactly what the measurements allow.
 - A camera is left out only if, by the measurements, no triggers could promise it all of a flash
-  that's alight at the instant, and the plan has the right reason. Every other camera gives exactly
-  one frame when a jump is shot, and the frames keep the cameras' order.
-- If the plan says that more tests can't keep a camera, no number of tests and no seed keeps it. It
-  says "may" exactly when the rule in NOTES.md does.
-- With the same measurements, the advised exposure keeps the camera, and no shorter one does. If
-  none is advised, no exposure up to 3600 s keeps it. That a new exposure leaves the measurements
-  the same is only tested.
+  that's alight at the instant, with its own flash or its fallback. It moves only to its fallback,
+  and only if it can't fit its own flash. Either way, the plan has the right reason. Every camera
+  that isn't left out gives exactly one frame when a jump is shot, and the frames keep the cameras'
+  order.
+- With the same measurements, a camera that's kept without fallbacks is kept with them, with the
+  same flash and trigger. That fallbacks leave the measurements the same is only tested.
+- If the plan says that more tests can't keep a camera, no number of tests and no seed keeps it,
+  with either flash. It says "may" exactly when the rule in NOTES.md does.
+- With the same measurements, the advised exposure keeps the camera, and no shorter one does, with
+  either flash. If none is advised, no exposure up to 3600 s keeps it. That a new exposure leaves
+  the measurements the same is only tested.
 - A spare of a used flash is left out only if, by the measurements, no trigger fits it, and the plan
   has the right reason, camera and figures. Otherwise it has the nearest trigger that fits to the
   one that it would get as a flash.
@@ -138,10 +169,11 @@ tested.
   possible would fit.
 - That against the same booth without its spares, the measurements, triggers and kept cameras are
   the same, and no jump is caught later.
+- That `fallback` settings don't affect the measurements.
 - Which device a jump "waits for" when several hold it up equally.
 - That the command hands the booth and its options to the stages, and shoots every jump.
-- The report's text, including the names of what's left out or waited for, and the names and order
-  of the spares that fire.
+- The report's text, including the names of what's left out, moved or waited for, and the names and
+  order of the spares that fire.
 - The pictures: the renderer against a plain version, that a well-timed frame has no black pixel,
   each camera's place on the ring, and the GIFs, their timing and the order of their frames with a
   separate reader.

@@ -24,6 +24,13 @@ expect_line '^Left out spare west-3: it needs 6.010 ms, .* camera new-phone .* 2
 expect_line 'best-man .* 12.001230  east-2,west-2  spare west-2$'
 test "$(ls spares | wc -l)" -eq 10
 
+# README.md's example of fallbacks.
+"$PROGRAM" "$(dirname "$0")/../examples/fallback.booth" --out fallback > report
+expect_line '^ *2  side  *fill  *-54.551$'
+expect_line '^Moved side to flash fill: .* 0.865 ms, and flash key needs 2.020 ms$'
+expect_line "^  More tests can't keep it. It would fit with exposure=6.762ms$"
+test "$(ls fallback | wc -l)" -eq 4
+
 # A report that can't be written is an error, where there's a device to show it.
 if [ -w /dev/full ]; then
   status=0
@@ -64,6 +71,15 @@ awk 'BEGIN {
 test "$(grep -c '^Left out c[0-9]*0:' report)" -eq 2000
 test "$(grep -c "^  More tests can't keep it. It would fit with exposure=2[12]\.[0-9]*ms$" report)" -eq 2000
 expect_line '^Shot everyone: 18,*000 frames'
+
+# The same cameras, with a flash to fall back on. The slow ones now only just miss their own.
+{
+  echo "flash quick delay=60us jitter=5us duration=50us recharge=3s"
+  sed 's/jitter=200us readout=20ms/jitter=0us readout=15.2ms/; /^camera/s/$/ fallback=quick/' large.booth
+} > moved.booth
+"$PROGRAM" moved.booth --out moved --width 8 --height 10 > report
+test "$(grep -c '^Moved c[0-9]*0 to flash quick:' report)" -eq 2000
+expect_line '^Shot everyone: 20,*000 frames'
 
 # 50,000 spares for one flash with 20,000 cameras. Every other spare is too long to fit.
 awk 'BEGIN {
