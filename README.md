@@ -113,57 +113,65 @@ A camera that fits neither is left out. Its line speaks of its own flash, but th
 both: with 6.762 ms, phone would move to fill.
 
 ## What's proved
-These hold for every booth and any jitter, in the simulation. They're about runs that finish: that
-the program never panics isn't proved.
+These hold for every booth and any jitter, in the simulation. There, a camera sees only one flash at
+a time, so light that spills from another, such as the one that a moved camera has left, isn't
+covered. They're about runs that finish: that the program never panics isn't proved.
+
+The booth and its measurements:
 - If a booth file is accepted, each of its cameras is in the booth once, with the flash and any
   fallback that its line names. The cameras are sorted by angle and the jumps by time, and sorting
-  doesn't reorder ties. Each spare is for an earlier flash, no camera or spare names a spare, and no
-  camera falls back on its own flash.
-- The measured bounds always contain each device's real delays. Until a camera's delay is known
-  exactly, one of any two tests that are aimed at it can narrow the bounds, if the jitter falls
-  right.
-- Every row of every frame is open for the whole of its camera's flash (the fallback, if it has
-  moved), or of the spare that fires in its place, and that light is on at the jump's instant. A
-  jump fires no flash whose cameras are all left out or moved away, nor any of that flash's spares.
+  doesn't reorder ties.
+- Each spare is for an earlier flash, no camera or spare names a spare, and no camera falls back on
+  its own flash.
+- The measured bounds always contain each device's real delays.
+
+The frames:
+- Every row of every frame is open for all of its light. That comes from the camera's flash (the
+  fallback, if it has moved), or from the spare that fires in that flash's place.
+- Every frame's light is on at the jump's instant. A frame is drawn at the middle of its light, so
+  frames can still be apart in time. A shot's "apart at most" is exactly the widest such gap.
 - Each light falls in the plan's "light falls in", and all of its cameras' rows are open throughout
   "all rows open". Both are exactly what the measurements allow.
-- A camera is left out only if, by the measurements, no triggers could promise it all of a flash
-  that's alight at the instant, with its own flash or its fallback. It moves only to its fallback,
-  and only if it can't fit its own flash. Either way, the plan has the right reason. Every camera
-  that isn't left out gives exactly one frame when a jump is shot, and the frames keep the cameras'
-  order.
-- With the same measurements, a camera that's kept without fallbacks is kept with them, with the
-  same flash and trigger. That fallbacks leave the measurements the same is only tested.
-- If the plan says that more tests can't keep a camera, no number of tests and no seed keeps it,
+- Every camera that isn't left out gives exactly one frame of a jump, in order around the ring.
+- The times for which an orbit shows its frames add up to 2 to 3 s, for up to 125 frames.
+
+What's moved or left out:
+- A camera fits a flash if, by the measurements, some triggers make sure that the flash is alight at
+  the instant and that every row gets all of it. A camera moves only to its fallback, and only if it
+  doesn't fit its own flash. It's left out only if it fits neither. The reason is the right one.
+- If the advice is that more tests can't keep a camera, no number of tests and no seed keeps it,
   with either flash. It says "may" exactly when the rule in NOTES.md does.
-- With the same measurements, the advised exposure keeps the camera, and no shorter one does, with
-  either flash. If none is advised, no exposure up to 3600 s keeps it. That a new exposure leaves
-  the measurements the same is only tested.
-- A spare of a used flash is left out only if, by the measurements, no trigger fits it, and the plan
-  has the right reason, camera and figures. Otherwise it has the nearest trigger that fits to the
-  one that it would get as a flash.
+- A spare of a used flash is left out only if, by the measurements, no trigger fits it, and then the
+  reason, camera and figures are right. Otherwise its trigger is as near as will fit to the one that
+  it would get as a flash.
+
+The timetable:
 - In each jump, exactly one of a used flash and its spares fires: the first in the file that the
-  measurements say is ready.
+  measurements say is ready. If a flash has no cameras left, neither it nor its spares fire.
 - No flash or spare is triggered before it has really recharged, and no camera while it's busy, in
-  the test flashes or the jumps. In a test, a camera counts as free once the light is out, even if
-  its shutter hasn't opened yet.
-- Each jump gets the first moment, from when it's due, at which the measurements say that its
-  cameras are free, and that each flash or one of its usable spares has recharged. For the first
-  jump, that's exactly when the rig is ready and the tests are over. A later one may wait longer
-  than the rig turns out to need, but by no more than the largest doubt about a device that it could
-  use. The device that a jump "waits for" is one that it uses, and that held it up.
-- After the same tests, and with the same triggers, using the spares makes no jump later. Comparing
-  with a booth that has no spares to test is only tested.
-- A shot's "apart at most" is the widest gap between the middles of its flashes.
-- The time for which each frame is shown adds up to 2 to 3 s, for an orbit of up to 125 frames.
+  the tests or the jumps. In a test, a camera counts as free once the light is out, even if its
+  shutter hasn't opened yet.
+- Each jump is caught as soon as it's due and the measurements say that the booth is ready: every
+  kept camera is free, and each used flash or one of its usable spares has recharged.
+- The first jump waits only for the tests to end and the devices to be really ready. A later one may
+  wait longer than it turns out to need, but by no more than the widest measured bounds of a device
+  that it could use.
+- The device that a jump "waits for" is one that it uses, and that held it up.
+
+Changing the booth, as long as the measurements stay the same, which is only tested:
+- The advised exposure keeps the camera, and no shorter one does, with either flash. If none is
+  advised, no exposure up to 3600 s keeps it.
+- A camera that's kept without fallbacks is kept with them, with the same flash and trigger.
+- With the same triggers, and tests that take just as long, using the spares makes no jump later.
 
 ## What's only tested
 The proofs stop at the values that the stages work out. What's printed and drawn from them is
 tested.
 - Reading the booth file: that a valid one is accepted, that its numbers, spares and jumps are read
   rightly, and the messages for mistakes.
-- How quickly the measured bounds close in. A camera whose time to spare is less than its jitter may
-  be left out after 64 tests, and kept after 1,000.
+- That more tests narrow the measured bounds, and how quickly. It's proved only that the search
+  can't get stuck if its tests land just where it aims them. A camera whose time to spare is less
+  than its jitter may be left out after 64 tests, and kept after 1,000.
 - That a camera's exposure doesn't affect the measurements, and that the printed one keeps the
   camera when it's pasted in. Also, that "may keep it" means that some delays which are still
   possible would fit.
