@@ -117,6 +117,55 @@ test "bad input exits with 2, and says where the mistake is" with scenarios {
   })
 }
 
+const key_line = "flash key delay=0us jitter=0us duration=1ms recharge=1s"
+const front_line = "camera front angle=0 flash=key delay=50ms jitter=0us readout=4ms exposure=8ms"
+
+test "a CR that would hide a line in a comment exits with 2, and gives the line" with scenarios {
+  (text, line_number) = each(
+    ("{key_line}\n{front_line}\njump bride at=5s # first\rjump lost at=6s\n", 3),
+    ("# My booth\r{key_line}\r{front_line}\rjump bride at=5s\r", 1),
+  )
+
+  message = "a CR can only be at the end of a line, and lines have to end with LF"
+  with_booth(text, () => {
+    expect run_command("booth")
+      == CommandResult { exit_code: 2, stderr: "frozen-moment: booth:{line_number}: {message}\n" }
+  })
+}
+
+test "CRs at the end of a line or of the file are harmless" with scenarios {
+  text = "# My booth\r\n{key_line}\r\r\n{front_line} # in front\r\r\n\r\njump bride at=5s\r"
+  printed = """
+    Delays in ms, from 64 tests of each flash in 63.127001 s
+
+    flash    lights after
+    key    0.000 to 0.000
+
+    camera  angle     top row opens  bottom row opens
+    front       0  50.000 to 50.000  54.000 to 54.000
+
+    Triggers in ms, counted from the instant
+
+    flash  trigger   light falls in    all rows open
+    key     -0.499  -0.499 to 0.501  -1.999 to 2.001
+
+    frame  camera  flash  trigger
+        1  front   key    -55.999
+
+    Jumps in s, counted from the end of the tests
+
+    jump  name        due    caught  waits for
+       1  bride  5.000000  5.000000
+
+    Shot bride: 1 frame, 0.000 ms apart at most
+
+    """
+
+  with_booth(text, () => {
+    expect run_command("booth") == CommandResult { stdout: printed }
+  })
+}
+
 test "a bad option exits with 2, before anything is measured" with scenarios {
   with_booth(steady_booth, () => {
     for option in ["--tests 0", "--tests 1000001", "--width 1", "--height 65536", "--seed x"] {
