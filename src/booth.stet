@@ -28,6 +28,13 @@ pub spec fn is_camera_line(line: [u8]) -> Bool {
   words_of(line).size > 0 and words_of(line)[0] == "camera"
 }
 
+// Whether nothing follows a CR but more of them. An editor may show what does as another line.
+pub spec fn looks_like_one_line(line: [u8]) -> Bool {
+  every i in 0..line.size, j in i..line.size {
+    if line[i] == '\r' { line[j] == '\r' }
+  }
+}
+
 // Whether one of the words is KEY=VALUE.
 pub spec fn has_setting(words: [[u8]], key: [u8], value: [u8]) -> Bool {
   any word in words { word.cut('=').0 == key and word.cut('=').1 == some(value) }
@@ -247,6 +254,10 @@ pub fn parse(text: Str) -> Booth fails Mistake {
 
   claim if succeeds {
     every i in 1..result.jumps.size { result.jumps[i - 1].due <= result.jumps[i].due }
+  }
+
+  claim if succeeds {
+    every line in text.trim_prefix(byte_order_mark).lines() { looks_like_one_line(line) }
   }
 
   // Sorting loses nothing, and leaves ties in the file's order.

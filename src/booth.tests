@@ -87,6 +87,44 @@ test "a file of any lines reads back as it was written" (
 
 expect parse("\u{feff}{flash_line}") == parse(flash_line)
 
+table LineEnd | text: Str {
+  lf          | "\n"
+  cr_lf       | "\r\n"
+  cr_cr_lf    | "\r\r\n"
+  cr          | "\r"
+  lf_cr       | "\n\r"
+}
+
+table Wording    | text: Str {
+  jump           | "jump j at=1s"
+  commented_jump | "jump j at=1s # note"
+  comment        | "# note"
+  space          | " "
+  nothing        | ""
+}
+
+test "however its lines end, a file gives every jump that it shows, or its first stray CR's line" (
+  lines: List<(Wording, LineEnd)>,
+) {
+  // Most long files have a stray CR, so every shorter one is tried too.
+  var text = "", jump_count = 0, stray_line: Int? = none
+  for (wording, end) in lines {
+    if stray_line is none and wording is not :nothing and text.ends_with("\r") {
+      stray_line = text.count("\n") + 1
+    }
+
+    text.add("{wording.text}{end.text}")
+    if wording is :jump | :commented_jump { jump_count += 1 }
+    if stray_line is some(line_number) {
+      expect parse(text) fails Mistake(mistake)
+        and mistake.line_number == line_number
+        and mistake.message.contains("CR")
+    } else {
+      expect parse(text).jumps.size == jump_count
+    }
+  }
+}
+
 fn complaint(line: Str) -> Text {
   _ = parse("{flash_line}camera a angle=0 flash=key {timings}\n{line}") catch mistake {
     expect mistake.line_number == 3
