@@ -29,6 +29,7 @@
 11. In each jump, exactly one of a used flash and its spares fires.
 12. A fallback never costs a camera. Each one that's kept without any `fallback` settings is kept
     with them, with the same flash and trigger. So a fallback must never affect the measurements.
+13. A CR never hides a line of the booth file.
 
 ## Other rules
 - Each device's jitter comes from its data sheet, and its delay and readout are measured. A plan
@@ -71,7 +72,8 @@
   spare that fires in that flash's place. Failing that, it waits for the first camera around the
   ring.
 - Cameras at the same angle, and jumps due at the same time, keep the file's order.
-- A booth file is UTF-8, and its lines end with LF or CR LF. A CR by itself doesn't end a comment.
+- A booth file is UTF-8. Only its first mistake is reported, and a stray CR comes before any other
+  mistake on its line.
 - Names are made of A-Z, a-z, 0-9, - and _. No two of the flashes and spares can share one, nor can
   two cameras, but jumps can.
 - A device's times are at most an hour, a jump is due within a year, and there are at most a million

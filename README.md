@@ -64,6 +64,9 @@ It exits with 0 if any camera fits, 1 if none does, 2 for bad input, and 3 if it
 Times are in `us`, `ms` or `s`, to a whole microsecond. Only the simulation sees `delay` and
 `readout`. The planner has to measure them.
 
+Lines end at LF. CRs at the very end of a line, or of the file, are harmless. Any other CR is a
+mistake, even in a comment.
+
 ## Spares
 The slowest flash sets the pace of the booth. A spare stands beside a flash, and fires while that
 flash recharges. A flash may have any number of them. Cameras name the flash, never a spare.
@@ -121,6 +124,7 @@ The booth and its measurements:
 - If a booth file is accepted, each of its cameras is in the booth once, with the flash and any
   fallback that its line names. The cameras are sorted by angle and the jumps by time, and sorting
   doesn't reorder ties.
+- In an accepted file, nothing follows a CR on its line but more CRs, so none hides a line.
 - Each spare is for an earlier flash, no camera or spare names a spare, and no camera falls back on
   its own flash.
 - The measured bounds always contain each device's real delays.

@@ -206,6 +206,11 @@ fn read_lines(lines: [Str]) -> Booth fails Mistake {
     }
 
     line_number = index + 1
+    if line.trim_end_chars("\r").has('\r') {
+      message = "a CR can only be at the end of a line, and lines have to end with LF"
+      fail Mistake { line_number, message }
+    }
+
     words = line.cut('#').0.words().list()
     if words.is_empty() { continue }
     if words.size < 2 or words[1].skip(0, name_bytes) < words[1].size {
