@@ -571,6 +571,87 @@ test "the advised exposure is the shortest that fits either flash" with scenario
   })
 }
 
+test "advice that would move a camera says so, and gives the exposure that wouldn't"
+    with scenarios {
+  text = """
+    flash key delay=0us jitter=0us duration=2ms recharge=1s
+    flash fill delay=0us jitter=0us duration=600us recharge=60s
+    camera front angle=0 flash=key delay=50ms jitter=0us readout=4ms exposure=8ms
+    camera side angle=90 flash=key fallback=fill delay=50ms jitter=0us readout=4ms exposure=4.5ms
+    jump a at=60s
+    jump b at=62s
+    jump c at=64s
+    """
+
+  printed = """
+    Delays in ms, from 64 tests of each flash in 3780.101801 s
+
+    flash    lights after
+    key    0.000 to 0.000
+    fill   0.000 to 0.000
+
+    camera  angle     top row opens  bottom row opens
+    front       0  50.000 to 50.000  54.000 to 54.000
+    side       90  50.000 to 50.000  54.000 to 54.000
+
+    Triggers in ms, counted from the instant
+
+    flash  trigger   light falls in    all rows open
+    key     -0.999  -0.999 to 1.001  -1.999 to 2.001
+    fill    unused
+
+    frame  camera  flash  trigger
+        1  front   key    -55.999
+
+    Left out side: its rows are surely all open for 0.500 ms, and flash key needs 2.000 ms
+      More tests can't keep it. It would fit with exposure=4.600ms
+      That would move it to flash fill. It would stay with flash key at exposure=6.000ms
+
+    Jumps in s, counted from the end of the tests
+
+    jump  name        due     caught  waits for
+       1  a     60.000000  60.000000
+       2  b     62.000000  62.000000
+       3  c     64.000000  64.000000
+
+    Shot a: 1 frame, 0.000 ms apart at most
+    Shot b: 1 frame, 0.000 ms apart at most
+    Shot c: 1 frame, 0.000 ms apart at most
+
+    """
+
+  with_booth(text, () => {
+    expect run_command("booth") == CommandResult { stdout: printed }
+  })
+}
+
+test "the exposure to stay is given up to 3600 s, and equal needs move nothing" with scenarios {
+  (duration, line) = each(
+    ("599us", ""),
+    ("600us", ""),
+    (
+      "601us",
+      "  That would move it to flash fill. It would stay with flash key at exposure=4.601ms\n",
+    ),
+    (
+      "3599.996s",
+      "  That would move it to flash fill. It would stay with flash key at exposure=3600000.000ms\n",
+    ),
+    ("3599.996001s", "  That would move it to flash fill\n"),
+  )
+
+  text = """
+    flash key delay=0us jitter=0us duration={duration} recharge=1s
+    flash fill delay=0us jitter=0us duration=600us recharge=1s
+    camera side angle=90 flash=key fallback=fill delay=50ms jitter=0us readout=4ms exposure=4.5ms
+    """
+
+  with_booth(text, () => {
+    advice = run_command("booth").stdout.cut_text("It would fit with exposure=").1
+    expect advice?.cut('\n').1 == some(line)
+  })
+}
+
 test "more tests may keep a camera that could only ever fit its fallback" with scenarios {
   text = "flash long delay=60us jitter=10us duration=20ms recharge=2.5s\n"
     + webcam_booth.replace("flash=key", "flash=long fallback=key")
