@@ -652,6 +652,93 @@ test "the exposure to stay is given up to 3600 s, and equal needs move nothing" 
   })
 }
 
+// Three flashes, any of which may be too unsteady, and cameras that often miss them.
+data DrawnRing { unit: Unit, flashes: [[Few; 3]; 3], cameras: [[Few; 5]; 4] }
+
+fn DrawnRing.light(self, n: [Few]) -> Text {
+  unit = @unit.micros
+  "delay={n[0] * unit}us jitter={n[1] / 2 * unit}us duration={(n[2] + 1) * unit}us recharge=0s"
+}
+
+// `pasted` is a camera's position, and an exposure to replace its own.
+fn DrawnRing.text(self, pasted: (Int, Text)? = none) -> Text {
+  unit = @unit.micros
+  var text = ""
+  for i, n in @flashes { text.add("flash f{i} {@light(n)}\n") }
+  for i, n in @cameras {
+    text.add("camera c{i} angle={(270 + 100 * i) % 360} flash=f{n[0] % 3} ")
+    if n[1] % 3 != n[0] % 3 { text.add("fallback=f{n[1] % 3} ") }
+    text.add("delay=1ms jitter={n[2] / 3 * unit}us readout={n[3] / 2 * unit}us exposure=")
+    text.add(
+      if pasted is some((at, time)) and at == i { time } else { "{(3 * n[4] + 1) * unit}us" }
+    )
+    text.add("\n")
+  }
+
+  text
+}
+
+fn report_on(text: Str, options: Str) -> Text {
+  scenarios.write_file("booth", text)
+  result = run_command("booth {options}")
+  expect result.exit_code <= 1
+  result.stdout
+}
+
+// The indented lines under a camera's "Left out" line. There are none if it's kept.
+fn advice_lines(printed: Str, camera: Int) -> List<Text> {
+  rest = printed.cut_text("\nLeft out c{camera}:").1 else return []
+  lines = rest.lines()[1..]
+  lines[..lines.find_where(line => not line.starts_with("  ")) else lines.size].map(
+    line => "{line}"
+  )
+}
+
+// The flash that a camera has moved to.
+fn moved_to(printed: Str, camera: Int) -> Text? {
+  (try printed.cut_text("\nMoved c{camera} to flash ").1).cut(':').0
+}
+
+test "the lines under an advised exposure say just what pasting it in does" (
+  ring: DrawnRing,
+  more_tests: u8,
+  seed: Int,
+) with scenarios {
+  options = "--tests {1 + Int(more_tests)} --seed {seed}"
+  with_booth("", () => {
+    printed = report_on(ring.text(), options)
+    for camera in 0..ring.cameras.size {
+      lines = advice_lines(printed, camera)
+      exposure = lines.first()?.cut_text("exposure=").1 else {
+        expect lines.size <= 1
+        continue
+      }
+
+      var expected = List<Text>()
+      after = report_on(ring.text((camera, exposure)), options)
+      expect advice_lines(after, camera).is_empty()
+      if moved_to(after, camera) is some(flash) {
+        move = "  That would move it to flash {flash}"
+        if lines.get(1)?.cut_text("exposure=").1 is some(longer) {
+          own = ring.cameras[camera][0] % 3
+          expected.push("{move}. It would stay with flash f{own} at exposure={longer}")
+          stays = report_on(ring.text((camera, longer)), options)
+          expect advice_lines(stays, camera).is_empty() and moved_to(stays, camera) is none
+
+          micros = units.parse_time(longer) else panic("the booth file took it")
+          expect moved_to(report_on(ring.text((camera, "{micros - 1}us")), options), camera)
+            == flash
+        } else {
+          expected.push(move)
+          expect moved_to(report_on(ring.text((camera, "3600s")), options), camera) == flash
+        }
+      }
+
+      expect lines[1..] == expected
+    }
+  })
+}
+
 test "more tests may keep a camera that could only ever fit its fallback" with scenarios {
   text = "flash long delay=60us jitter=10us duration=20ms recharge=2.5s\n"
     + webcam_booth.replace("flash=key", "flash=long fallback=key")
