@@ -1,10 +1,7 @@
 # Notes
 
 ## Open questions
-- Should the advice say which flash it's about? A "Left out" line speaks of the camera's own flash,
-  but the advice under it has to count the fallback too, or rules 8 and 9 would break. So the line
-  can say that the camera is 1.500 ms short, above an exposure that's only 0.100 ms longer, with
-  which it would move. The advice keeps its wording, and names neither flash.
+None.
 
 ## Rules that must always hold
 1. No picture has a dark band: a flash, or a spare in its place, fires only when every row of its
@@ -30,6 +27,8 @@
 12. A fallback never costs a camera. Each one that's kept without any `fallback` settings is kept
     with them, with the same flash and trigger. So a fallback must never affect the measurements.
 13. A CR never hides a line of the booth file.
+14. If an advised exposure is pasted in alone, with the same options, the camera moves exactly when
+    the report said so.
 
 ## Other rules
 - Each device's jitter comes from its data sheet, and its delay and readout are measured. A plan

@@ -109,11 +109,13 @@ Among the lines that it prints are these:
     Moved side to flash fill: its rows are surely all open for 0.865 ms, and flash key needs 2.020 ms
     Left out phone: its rows are surely all open for 0.000 ms, and flash key needs 2.020 ms
       More tests can't keep it. It would fit with exposure=6.762ms
+      That would move it to flash fill. It would stay with flash key at exposure=8.172ms
 
 Every camera is tested with its own flash. Once it has moved, it counts as its fallback's camera, so
 it can narrow that flash's "all rows open", rule out one of its spares, or make jumps wait for it.
 A camera that fits neither is left out. Its line speaks of its own flash, but the advice counts
-both: with 6.762 ms, phone would move to fill.
+both. If the advised exposure would move it, the next line says so, and gives the shortest that fits
+its own flash, if any up to 3600 s does. If both flashes need the same exposure, it would stay.
 
 ## What's proved
 These hold for every booth and any jitter, in the simulation. There, a camera sees only one flash at

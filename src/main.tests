@@ -561,6 +561,7 @@ test "the advised exposure is the shortest that fits either flash" with scenario
     expect run_command("booth").stdout.ends_with("""
       Left out side: its rows are surely all open for 0.500 ms, and flash key needs 2.000 ms
         More tests can't keep it. It would fit with exposure=4.600ms
+        That would move it to flash fill. It would stay with flash key at exposure=6.000ms
 
       """)
 

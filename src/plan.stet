@@ -7,20 +7,24 @@ pub type Reason =
   | unsteady_flash                      // Its flash might be dark at the instant.
   | short_window(has: Int, needs: Int)  // Its rows aren't all surely open for long enough.
 
+// A move to the fallback at position `flash`. `exposure_to_stay` is the shortest that fits the
+// camera's own flash, or none if no exposure that a camera can have does.
+pub data Move { flash: Size, exposure_to_stay: DeviceTime? }
+
 // What would keep a camera that's left out, with its own flash or its fallback. `exposure` is the
 // shortest that would with today's measurements, or none if no exposure that a camera can have
-// would.
-pub data Advice { may_more_tests_keep: Bool, exposure: DeviceTime? }
+// would. There's a `move` if that exposure only fits the fallback.
+pub data Advice { may_more_tests_keep: Bool, exposure: DeviceTime?, move: Move? = none }
 
-// The advice for a camera that may use either of two flashes, given the advice for each.
-fn Advice.best_with(self, other: Advice) -> Advice {
-  exposure = if @exposure is some(a) and other.exposure is some(b) {
-    some(min(a, b))
-  } else {
-    @exposure else other.exposure
+// Joins the advice for a camera's own flash to the advice for its fallback, at position `flash`.
+fn Advice.with_fallback(self, other: Advice, flash: Size) -> Advice {
+  may_keep = @may_more_tests_keep or other.may_more_tests_keep
+  if other.exposure is some(exposure) and not (@exposure is some(own) and own <= exposure) {
+    move = Move { flash, exposure_to_stay: @exposure }
+    return Advice { may_more_tests_keep: may_keep, exposure, move }
   }
 
-  Advice { may_more_tests_keep: @may_more_tests_keep or other.may_more_tests_keep, exposure }
+  Advice { may_more_tests_keep: may_keep, exposure: @exposure }
 }
 
 // A kept camera's part in each jump: the flash that lights it, and its own trigger. If that flash
@@ -133,7 +137,7 @@ fn role_of(camera: CameraTiming, flashes: [FlashTiming]) -> Role {
   fallback = camera.fallback else return own
   match role_with(camera, flashes[fallback], fallback) {
     :kept(cue) => :kept(Cue { ..cue, moved_for: reason })
-    :left_out(_, other) => :left_out(reason, advice.best_with(other))
+    :left_out(_, other) => :left_out(reason, advice.with_fallback(other, fallback))
   }
 }
 
@@ -226,8 +230,8 @@ pub spec fn fits_with(camera: CameraTiming, flash: FlashTiming, exposure: Int) -
   light_doubt < flash.duration and exposure >= row_doubt + flash.duration + light_doubt
 }
 
-// Whether the advice is the right one for a camera that may use either flash, by the measurements
-// and the data sheets. With no fallback, both are its own.
+// Whether the advice is the right one for a camera whose own flash is `a` and whose fallback is
+// `b`, by the measurements and the data sheets. With no fallback, both are its own.
 pub spec fn Advice.is_true_of(self, camera: CameraTiming, a: FlashTiming, b: FlashTiming) -> Bool {
   @may_more_tests_keep == (fits_at_best(camera, a) or fits_at_best(camera, b))
     and if @exposure is some(exposure) {
@@ -236,6 +240,15 @@ pub spec fn Advice.is_true_of(self, camera: CameraTiming, a: FlashTiming, b: Fla
         and not (fits_with(camera, a, exposure - 1) or fits_with(camera, b, exposure - 1))
     } else {
       not (fits_with(camera, a, 3_600_000_000) or fits_with(camera, b, 3_600_000_000))
+    }
+    and (@move is not none) == (@exposure is some(exposure) and not fits_with(camera, a, exposure))
+    and if @move is some(move) {
+      camera.fallback == move.flash
+        and if move.exposure_to_stay is some(longer) {
+          fits_with(camera, a, longer) and not fits_with(camera, a, longer - 1)
+        } else {
+          not fits_with(camera, a, 3_600_000_000)
+        }
     }
 }
 

@@ -207,16 +207,20 @@ test "the advice for a camera with a fallback is the better of what each flash n
   long = flash_of(bounds(0, 0), 200)
   shaky = flash_of(bounds(0, 20), 20, jitter: 20)
   endless = flash_of(bounds(0, 0), hardware.max_device_time)
-  (first, second, advice) = each(
-    (short, long, Advice { may_more_tests_keep: true, exposure: 430 }),
-    (short, short, Advice { may_more_tests_keep: true, exposure: 430 }),
-    (long, shaky, Advice { may_more_tests_keep: false, exposure: 530 }),
-    (long, endless, Advice { may_more_tests_keep: false, exposure: 530 }),
-    (shaky, endless, Advice { may_more_tests_keep: false, exposure: none }),
+  (first, second, advice, exposure_to_stay) = each<(FlashTiming, FlashTiming, Advice, DeviceTime?)>(
+    (short, long, Advice { may_more_tests_keep: true, exposure: 430 }, 530),
+    (short, short, Advice { may_more_tests_keep: true, exposure: 430 }, none),
+    (long, shaky, Advice { may_more_tests_keep: false, exposure: 530 }, none),
+    (long, endless, Advice { may_more_tests_keep: false, exposure: 530 }, none),
+    (shaky, endless, Advice { may_more_tests_keep: false, exposure: none }, none),
   )
 
-  for flashes in [[first, second], [second, first]] {
-    expect role_of(with_fallback(camera_of(429), 1), flashes) is :left_out(_, found)
-      and found == advice
-  }
+  camera = with_fallback(camera_of(429), 1)
+  expect role_of(camera, [first, second]) is :left_out(_, found) and found == advice
+
+  // The other way around, the better flash is the fallback.
+  moves = first != second and advice.exposure is not none
+  move = if moves { some(Move { flash: 1, exposure_to_stay }) } else { none }
+  expect role_of(camera, [second, first]) is :left_out(_, swapped)
+    and swapped == Advice { ..advice, move }
 }

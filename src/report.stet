@@ -3,7 +3,7 @@ import unicode
 import ./booth { Jump }
 import ./hardware { Rig }
 import ./measure { Bounds, Survey }
-import ./plan { Advice, Firing, Plan, Reason, SpareReason }
+import ./plan { Advice, Firing, Move, Plan, Reason, SpareReason }
 import ./schedule { Slot }
 import ./shoot { Frame }
 import ./units { degrees, milliseconds, seconds }
@@ -47,6 +47,12 @@ fn suggestion(advice: Advice) -> Text {
   "{verdict} It would fit with exposure={milliseconds(exposure)}ms"
 }
 
+fn move_warning(move: Move, rig: Rig, own_flash: Str) -> Text {
+  warning = "That would move it to flash {rig.flashes[move.flash].name}"
+  exposure = move.exposure_to_stay else return warning
+  "{warning}. It would stay with flash {own_flash} at exposure={milliseconds(exposure)}ms"
+}
+
 fn spare_explanation(reason: SpareReason, rig: Rig) -> Text {
   match reason {
     :unsteady => "it's too unsteady to be sure of the instant"
@@ -84,6 +90,7 @@ pub fn triggers(rig: Rig, plan: Plan) -> Text {
       :left_out(reason, advice) => {
         notes.add("Left out {camera.name}: {explanation(reason, own_flash)}\n")
         notes.add("  {suggestion(advice)}\n")
+        if advice.move is some(move) { notes.add("  {move_warning(move, rig, own_flash)}\n") }
       }
     }
   }

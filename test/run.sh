@@ -29,6 +29,7 @@ test "$(ls spares | wc -l)" -eq 10
 expect_line '^ *2  side  *fill  *-54.551$'
 expect_line '^Moved side to flash fill: .* 0.865 ms, and flash key needs 2.020 ms$'
 expect_line "^  More tests can't keep it. It would fit with exposure=6.762ms$"
+expect_line '^  That would move it to flash fill. It would stay with flash key at exposure=8.172ms$'
 test "$(ls fallback | wc -l)" -eq 4
 
 # A report that can't be written is an error, where there's a device to show it.
