@@ -785,8 +785,8 @@ test "the spare that's named is the first to go of those with a trigger, and fol
   })
 }
 
-// Three flashes, any of which may be too unsteady, and cameras that often miss them.
-data DrawnRing { unit: Unit, flashes: [[Few; 3]; 3], cameras: [[Few; 5]; 4] }
+// Three flashes, any of which may be too unsteady, their spares, and cameras that often miss them.
+data DrawnRing { unit: Unit, flashes: [[Few; 3]; 3], spares: [[Few; 4]; 6], cameras: [[Few; 5]; 4] }
 
 fn DrawnRing.light(self, n: [Few]) -> Text {
   unit = @unit.micros
@@ -798,6 +798,7 @@ fn DrawnRing.text(self, pasted: (Int, Text)? = none) -> Text {
   unit = @unit.micros
   var text = ""
   for i, n in @flashes { text.add("flash f{i} {@light(n)}\n") }
+  for i, n in @spares { text.add("spare s{i} for=f{n[3] % 3} {@light(n)}\n") }
   for i, n in @cameras {
     text.add("camera c{i} angle={(270 + 100 * i) % 360} flash=f{n[0] % 3} ")
     if n[1] % 3 != n[0] % 3 { text.add("fallback=f{n[1] % 3} ") }
@@ -832,6 +833,11 @@ fn moved_to(printed: Str, camera: Int) -> Text? {
   (try printed.cut_text("\nMoved c{camera} to flash ").1).cut(':').0
 }
 
+fn has_trigger(printed: Str, spare: Int) -> Bool {
+  row = printed.cut_text("\nTriggers").1?.cut_text("\ns{spare} ").1 else panic("it has a row")
+  not row.trim_start().starts_with("unused")
+}
+
 test "the lines under an advised exposure say just what pasting it in does" (
   ring: DrawnRing,
   more_tests: u8,
@@ -864,6 +870,13 @@ test "the lines under an advised exposure say just what pasting it in does" (
         } else {
           expected.push(move)
           expect moved_to(report_on(ring.text((camera, "3600s")), options), camera) == flash
+        }
+      }
+
+      for spare in 0..ring.spares.size {
+        if has_trigger(printed, spare) and not has_trigger(after, spare) {
+          expected.push("  That would leave out spare s{spare}")
+          break
         }
       }
 
