@@ -27,8 +27,8 @@ None.
 12. A fallback never costs a camera. Each one that's kept without any `fallback` settings is kept
     with them, with the same flash and trigger. So a fallback must never affect the measurements.
 13. A CR never hides a line of the booth file.
-14. If an advised exposure is pasted in alone, with the same options, the camera moves exactly when
-    the report said so.
+14. If an advised exposure is pasted in alone, with the same options, the camera moves, or a spare
+    that had a trigger is lost, exactly when the report said so.
 
 ## Other rules
 - Each device's jitter comes from its data sheet, and its delay and readout are measured. A plan

@@ -93,6 +93,12 @@ flash's "all rows open". In each jump, the flash fires if it's ready, and otherw
 ready spares in the file does. If none is ready, the jump waits for whichever is ready first. Spares
 are tested like flashes, so they may lengthen the tests, but they cost nothing else.
 
+An advised exposure is only just long enough for the flash, so it rules out any spare that needs
+longer. If pasting it in alone would leave out a spare that has a trigger, the advice ends with a
+line that names the first such spare in the file:
+
+      That would leave out spare key-2
+
 ## Fallbacks
 A camera that's left out puts a gap in the orbit, though it might fit a shorter flash nearby. If its
 line names a `fallback`, it moves to that flash when it fits that and not its own.

@@ -13,8 +13,14 @@ pub data Move { flash: Size, exposure_to_stay: DeviceTime? }
 
 // What would keep a camera that's left out, with its own flash or its fallback. `exposure` is the
 // shortest that would with today's measurements, or none if no exposure that a camera can have
-// would. There's a `move` if that exposure only fits the fallback.
-pub data Advice { may_more_tests_keep: Bool, exposure: DeviceTime?, move: Move? = none }
+// would. There's a `move` if that exposure only fits the fallback. `lost_spare` is the first spare
+// that has a firing today, and wouldn't with that exposure.
+pub data Advice {
+  may_more_tests_keep: Bool,
+  exposure: DeviceTime?,
+  move: Move? = none,
+  lost_spare: Size? = none,
+}
 
 // Joins the advice for a camera's own flash to the advice for its fallback, at position `flash`.
 fn Advice.with_fallback(self, other: Advice, flash: Size) -> Advice {
@@ -373,6 +379,32 @@ fn flash_firings(survey: Survey, roles: [Role]) -> List<Firing?> {
   firings
 }
 
+// For each flash, the first of its spares that has a firing, but wouldn't have one if the rows were
+// only open for the flash's own light.
+fn first_spares_to_go(survey: Survey, firings: [Firing?]) -> List<Size?> {
+  var first: List<Size?> = List.filled(survey.flashes.size, none)
+  for i, spare in survey.flashes {
+    flash = spare.spare_for else continue
+    light = firings[flash]?.light else continue
+    if first[flash] is none and firings[i] is not none and spare_firing(spare, light) is none {
+      first[flash] = i
+    }
+  }
+
+  first
+}
+
+// An advised exposure has no margin, so it narrows its flash's `open` to just that flash's light,
+// whichever camera it's for.
+fn note_lost_spares(edit roles: [Role], survey: Survey, firings: [Firing?]) {
+  first_to_go = first_spares_to_go(survey, firings)
+  for i, camera in survey.cameras {
+    if edit roles[i] is :left_out(_, advice) and advice.exposure is not none {
+      advice.lost_spare = first_to_go[advice.move?.flash else camera.flash]
+    }
+  }
+}
+
 pub fn make(survey: Survey) -> Plan {
   proved require survey.names_only_flashes()
   claim result.is_safe_for(survey)
@@ -434,7 +466,7 @@ pub fn make(survey: Survey) -> Plan {
     }
   }
 
-  roles = survey.cameras.map(camera => role_of(camera, survey.flashes))
+  var roles = survey.cameras.map(camera => role_of(camera, survey.flashes))
   var firings = flash_firings(survey, roles)
   tightest = tightest_cameras(survey, roles)
   var spare_reasons: List<SpareReason?> = List.filled(survey.flashes.size, none)
@@ -448,6 +480,7 @@ pub fn make(survey: Survey) -> Plan {
     }
   }
 
+  note_lost_spares(edit roles, survey, firings)
   Plan { firings, roles, spare_reasons }
 }
 

@@ -91,6 +91,9 @@ pub fn triggers(rig: Rig, plan: Plan) -> Text {
         notes.add("Left out {camera.name}: {explanation(reason, own_flash)}\n")
         notes.add("  {suggestion(advice)}\n")
         if advice.move is some(move) { notes.add("  {move_warning(move, rig, own_flash)}\n") }
+        if advice.lost_spare is some(spare) {
+          notes.add("  That would leave out spare {rig.flashes[spare].name}\n")
+        }
       }
     }
   }

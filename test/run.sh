@@ -96,3 +96,13 @@ awk 'BEGIN {
 "$PROGRAM" spares.booth > report
 test "$(grep -c '^Left out spare s[0-9]*[13579]: it needs' report)" -eq 25000
 expect_line '^ *100  j99 .* s198  *camera c19999$'
+
+# The same booth, with 20,000 more cameras that are left out. Their advice only costs the last spare.
+awk '{ print } END {
+  print "spare last for=key delay=0us jitter=0us duration=2ms recharge=60s"
+  for (i = 0; i < 20000; i++) {
+    print "camera d" i, "angle=0 flash=key delay=20ms jitter=0us readout=8ms exposure=8ms"
+  }
+}' spares.booth | sed '/^spare/s/duration=1ms/duration=900us/' > advice.booth
+"$PROGRAM" advice.booth > report
+test "$(grep -c '^  That would leave out spare last$' report)" -eq 20000
