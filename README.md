@@ -173,6 +173,10 @@ The timetable:
 Changing the booth, as long as the measurements stay the same, which is only tested:
 - The advised exposure keeps the camera, and no shorter one does, with either flash. If none is
   advised, no exposure up to 3600 s keeps it.
+- The advised exposure moves the camera exactly when the advice says so. The exposure that's said to
+  let it stay is the shortest that does. If none is given, none up to 3600 s does.
+- The advised exposure, pasted in alone, costs a spare its trigger exactly when the advice names one,
+  and that's the first such spare in the file.
 - A camera that's kept without fallbacks is kept with them, with the same flash and trigger.
 - With the same triggers, and tests that take just as long, using the spares makes no jump later.
 
@@ -185,8 +189,8 @@ tested.
   can't get stuck if its tests land just where it aims them. A camera whose time to spare is less
   than its jitter may be left out after 64 tests, and kept after 1,000.
 - That a camera's exposure doesn't affect the measurements, and that the printed one keeps the
-  camera when it's pasted in. Also, that "may keep it" means that some delays which are still
-  possible would fit.
+  camera when it's pasted in, with just the move and the lost spare that are printed. Also, that
+  "may keep it" means that some delays which are still possible would fit.
 - That against the same booth without its spares, the measurements, triggers and kept cameras are
   the same, and no jump is caught later.
 - That `fallback` settings don't affect the measurements.

@@ -217,6 +217,7 @@ pub spec fn Reason.is_true_of(self, camera: CameraTiming, flash: FlashTiming) ->
   match self {
     :unsteady_flash => light_doubt >= flash.duration
     :short_window(has, needs) => light_doubt < flash.duration
+      and camera.exposure - row_doubt < needs
       and has == max(camera.exposure - row_doubt, 0)
       and needs == flash.duration + light_doubt
   }
@@ -363,6 +364,27 @@ pub spec fn Plan.is_safe_for(self, survey: Survey) -> Bool {
     }
 }
 
+// Whether this spare of the flash has a trigger, but none would keep it within the flash's own
+// light.
+pub spec fn outlasts(spare: Int, flash: Int, flashes: [FlashTiming], firings: [Firing?]) -> Bool {
+  flashes.get(spare) is some(timing)
+    and timing.spare_for == flash
+    and firings.get(spare) is some(some(_))
+    and firings.get(flash) is some(some(usual))
+    and every trigger: Int { not spare_fits(timing, trigger, usual.light) }
+}
+
+// Whether `found` is the first spare that outlasts the flash, or none if no spare does.
+pub spec fn is_first_to_go(
+  found: Size?,
+  flash: Int,
+  flashes: [FlashTiming],
+  firings: [Firing?],
+) -> Bool {
+  (if found is some(spare) { outlasts(spare, flash, flashes, firings) })
+    and every i in 0..(found else flashes.size) { not outlasts(i, flash, flashes, firings) }
+}
+
 // Gives a firing to each flash that has a kept camera.
 fn flash_firings(survey: Survey, roles: [Role]) -> List<Firing?> {
   var firings: List<Firing?> = List.filled(survey.flashes.size, none)
@@ -382,8 +404,17 @@ fn flash_firings(survey: Survey, roles: [Role]) -> List<Firing?> {
 // For each flash, the first of its spares that has a firing, but wouldn't have one if the rows were
 // only open for the flash's own light.
 fn first_spares_to_go(survey: Survey, firings: [Firing?]) -> List<Size?> {
+  claim result.size == survey.flashes.size
+  claim every flash, found in result { is_first_to_go(found, flash, survey.flashes, firings) }
+
   var first: List<Size?> = List.filled(survey.flashes.size, none)
   for i, spare in survey.flashes {
+    invariant every flash, found in first {
+      (if found is some(index) {
+        index < i and outlasts(index, flash, survey.flashes, firings)
+      }) and every j in 0..(found else i) { not outlasts(j, flash, survey.flashes, firings) }
+    }
+
     flash = spare.spare_for else continue
     light = firings[flash]?.light else continue
     if first[flash] is none and firings[i] is not none and spare_firing(spare, light) is none {
@@ -466,6 +497,18 @@ pub fn make(survey: Survey) -> Plan {
     }
   }
 
+  // The advice names the first spare that outlasts the flash that it would keep the camera with.
+  claim every i, camera in survey.cameras {
+    if result.roles[i] is :left_out(_, advice) {
+      if advice.exposure is none {
+        advice.lost_spare is none
+      } else {
+        flash = advice.move?.flash else camera.flash
+        is_first_to_go(advice.lost_spare, flash, survey.flashes, result.firings)
+      }
+    }
+  }
+
   var roles = survey.cameras.map(camera => role_of(camera, survey.flashes))
   var firings = flash_firings(survey, roles)
   tightest = tightest_cameras(survey, roles)
@@ -516,6 +559,82 @@ pub proof fn the_advised_exposure_is_the_shortest(
     if plan.roles[index] is :left_out(_, advice) {
       (new_plan.roles[index] is :kept(_))
         == (advice.exposure is some(shortest) and exposure >= shortest)
+    }
+  }
+}
+
+// Whether the camera is left out of both plans, or has the same flash and trigger in both.
+spec fn Role.is_like(self, other: Role) -> Bool {
+  match self {
+    :kept(cue) => other is :kept(same) and same.flash == cue.flash and same.trigger == cue.trigger
+    :left_out(_, _) => other is :left_out(_, _)
+  }
+}
+
+// With the same measurements, the advised exposure moves the camera exactly if the advice says so.
+// Then the exposures that let it stay are just those from `exposure_to_stay` up.
+pub proof fn the_advice_foretells_a_move(
+  survey: Survey,
+  again: Survey,
+  index: Size,
+  exposure: DeviceTime,
+) {
+  require index < survey.cameras.size
+  require again.cameras
+    == survey.cameras.with_item_at(index, CameraTiming { ..survey.cameras[index], exposure })
+  require again.flashes == survey.flashes, survey.names_only_flashes(), again.names_only_flashes()
+  claim if make(survey) returns plan and make(again) returns new_plan {
+    if plan.roles[index] is :left_out(_, advice) and advice.exposure == exposure {
+      new_plan.roles[index] is :kept(cue)
+        and cue.flash == (advice.move?.flash else survey.cameras[index].flash)
+        and (cue.moved_for is none) == (advice.move is none)
+    }
+  }
+
+  claim if make(survey) returns plan and make(again) returns new_plan {
+    if plan.roles[index] is :left_out(_, advice) and advice.move is some(move) {
+      (new_plan.roles[index] is :kept(cue) and cue.moved_for is none)
+        == (move.exposure_to_stay is some(shortest) and exposure >= shortest)
+    }
+  }
+}
+
+// With the same measurements, the advised exposure costs a spare exactly if the advice names one,
+// and that's the first to lose its trigger.
+pub proof fn the_advice_foretells_a_lost_spare(
+  survey: Survey,
+  again: Survey,
+  index: Size,
+  exposure: DeviceTime,
+) {
+  require index < survey.cameras.size
+  require again.cameras
+    == survey.cameras.with_item_at(index, CameraTiming { ..survey.cameras[index], exposure })
+  require again.flashes == survey.flashes, survey.names_only_flashes(), again.names_only_flashes()
+  claim if make(survey) returns plan and make(again) returns new_plan {
+    if plan.roles[index] is :left_out(_, advice) and advice.exposure == exposure {
+      (if advice.lost_spare is some(spare) { plan.can_use(spare) and not new_plan.can_use(spare) })
+        and every i in 0..(advice.lost_spare else survey.flashes.size) {
+          if plan.can_use(i) { new_plan.can_use(i) }
+        }
+    }
+  }
+
+  if make(survey) returns plan
+      and make(again) returns new_plan
+      and plan.roles[index] is :left_out(_, advice)
+      and advice.exposure == exposure {
+    the_advice_foretells_a_move(survey, again, index, exposure)
+    narrowed = advice.move?.flash else survey.cameras[index].flash
+    prove every i, role in plan.roles { i == index or role.is_like(new_plan.roles[i]) }
+
+    // The flash that gains the camera is left with no time to spare, and the others are as before.
+    prove new_plan.firings[narrowed] is some(tight) and tight.open == tight.light
+    prove every flash, planned in plan.firings {
+      if planned is some(usual) and survey.flashes[flash].spare_for is none {
+        new_plan.firings[flash] is some(firing)
+          and firing.open == if flash == narrowed { usual.light } else { usual.open }
+      }
     }
   }
 }
