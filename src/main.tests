@@ -1717,6 +1717,90 @@ test "a picture replaces its own file and no other, and is 160 by 200 unless tol
   })
 }
 
+test "pictures that this run didn't save are named in byte order, and kept" with scenarios {
+  text = "{key_line}\n{front_line}\njump bride at=5s\njump aunt at=2s\n"
+  names = [
+    "1-bride-orbit.gif",
+    "1-bride-sheet.gif",
+    "2-bride-orbit.gif",
+    "10-best-man-sheet.gif",
+    "9-groom-orbit.gif",
+    "bride-orbit.gif",
+    "3-my guest-orbit.gif",
+    "3-groom.gif",
+    "notes.txt",
+    "kept/4-groom-orbit.gif",
+  ]
+
+  printed = """
+    Delays in ms, from 64 tests of each flash in 63.127001 s
+
+    flash    lights after
+    key    0.000 to 0.000
+
+    camera  angle     top row opens  bottom row opens
+    front       0  50.000 to 50.000  54.000 to 54.000
+
+    Triggers in ms, counted from the instant
+
+    flash  trigger   light falls in    all rows open
+    key     -0.499  -0.499 to 0.501  -1.999 to 2.001
+
+    frame  camera  flash  trigger
+        1  front   key    -55.999
+
+    Jumps in s, counted from the end of the tests
+
+    jump  name        due    caught  waits for
+       1  aunt   2.000000  2.000000
+       2  bride  5.000000  5.000000
+
+    Shot aunt: 1 frame, 0.000 ms apart at most
+    Shot bride: 1 frame, 0.000 ms apart at most
+
+    Not from this run: 1-bride-orbit.gif
+    Not from this run: 1-bride-sheet.gif
+    Not from this run: 10-best-man-sheet.gif
+    Not from this run: 9-groom-orbit.gif
+
+    """
+
+  with_booth(text, () => {
+    for name in names { scenarios.write_file("pics/{name}", "old\n") }
+    expect run_command("booth --out pics --width 16 --height 20")
+      == CommandResult { stdout: printed }
+    for name in names {
+      expect (read_file_bytes("pics/{name}") == "old\n".bytes) == (name != "2-bride-orbit.gif")
+    }
+  })
+}
+
+test "a run that saves no picture names no old one" with scenarios {
+  printed = """
+    Delays in ms, from 64 tests of each flash in 63.127001 s
+
+    flash    lights after
+    key    0.000 to 0.000
+
+    camera  angle     top row opens  bottom row opens
+    front       0  50.000 to 50.000  54.000 to 54.000
+
+    Triggers in ms, counted from the instant
+
+    flash  trigger   light falls in    all rows open
+    key     -0.499  -0.499 to 0.501  -1.999 to 2.001
+
+    frame  camera  flash  trigger
+        1  front   key    -55.999
+
+    """
+
+  with_booth("{key_line}\n{front_line}\n", () => {
+    scenarios.write_file("pics/1-bride-orbit.gif", "old\n")
+    expect run_command("booth --out pics") == CommandResult { stdout: printed }
+  })
+}
+
 test "pictures that can't be saved are reported" with scenarios {
   with_booth(steady_booth, () => {
     too_wide = run_command("booth --out a --width 40000")
