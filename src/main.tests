@@ -1775,6 +1775,35 @@ test "pictures that this run didn't save are named in byte order, and kept" with
   })
 }
 
+const guest_names: List<Text> = ["ann", "Ann", "bo", "-", "2", "a-orbit", "b_1-sheet"]
+
+test "after any runs into one folder, each picture there is either new or named as old" (
+  runs: [List<Few>; 3],
+) with scenarios {
+  var pictures = Set<Text>()
+  with_booth("", () => {
+    for guests in runs {
+      for name in pictures { scenarios.write_file("pics/{name}", "old") }
+      var text = "{key_line}\n{front_line}\n"
+      for i, guest in guests.first_items(12) {
+        text.add("jump {guest_names[guest]} at={i}s\n")
+        for kind in ["orbit", "sheet"] { pictures.add("{i + 1}-{guest_names[guest]}-{kind}.gif") }
+      }
+
+      var expected = report_on(text, "")
+      printed = report_on(text, "--out pics --width 2 --height 2")
+      stale = pictures.keys().filter(name => read_file_bytes("pics/{name}") == "old".bytes)
+      if not guests.is_empty() and not stale.is_empty() {
+        expected.add("\n")
+        for name in stale.sorted() { expected.add("Not from this run: {name}\n") }
+      }
+
+      expect printed == expected
+      expect pictures.all(name => read_file_bytes("pics/{name}") is not none)
+    }
+  })
+}
+
 test "a run that saves no picture names no old one" with scenarios {
   printed = """
     Delays in ms, from 64 tests of each flash in 63.127001 s
