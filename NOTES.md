@@ -81,5 +81,6 @@ None.
   exit code 2, before any picture is saved.
 - A picture is named by its jump's number in the timetable and its name. It replaces a file of that
   name, even the booth file, but not a link. Other files in the folder are left alone.
+- "Not from this run" goes by the name alone, so it can list a link or a subfolder.
 - An orbit takes about 2.5 s (from 2 to 3), or longer with over 125 frames, and shows each frame for
   the same time.

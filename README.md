@@ -30,6 +30,14 @@ advice goes by whichever of its two flashes does better.
 Open tmp/pictures/1-bride-orbit.gif in a browser to circle the first jump. 1-bride-sheet.gif has the
 same frames side by side.
 
+Nothing in the folder is removed. If a run saves pictures and succeeds, the report ends by listing
+any other names there that look like a picture's, in byte order:
+
+    Not from this run: 1-bride-orbit.gif
+
+Such a name is digits, `-`, a jump's name, and `-orbit.gif` or `-sheet.gif`. Subfolders aren't
+searched, and nothing is listed if the folder can't be.
+
 | Option | Meaning |
 |-|-|
 | `-o`, `--out FOLDER` | Where to save the pictures. Without it, there's only the report |
@@ -196,6 +204,7 @@ tested.
 - That `fallback` settings don't affect the measurements.
 - Which device a jump "waits for" when several hold it up equally.
 - That the command hands the booth and its options to the stages, and shoots every jump.
+- Which pictures are listed as "Not from this run", and that they're left as they were.
 - The report's text, including the names of what's left out, moved or waited for, and the names and
   order of the spares that fire.
 - The pictures: the renderer against a plain version, that a well-timed frame has no black pixel,

@@ -1,4 +1,5 @@
 // Makes the two pictures of a jump: an animation that circles it, and a sheet of all its frames.
+import ./booth
 import ./colors
 import ./gif { Layout }
 import ./hardware { Camera, Side }
@@ -11,6 +12,14 @@ pub data Take { guest: Size, instant: Int, frames: List<Frame> }
 fn Take.view(self, index: Int, cameras: [Camera], format: Format) -> View {
   frame = @frames[index]
   View(frame, cameras[frame.camera].angle, @guest, @instant, format)
+}
+
+// If a file's name looks like a picture's, as 1-bride-orbit.gif does, returns its stem, 1-bride.
+pub fn stem_of(file_name: Str) -> Str? {
+  stem = try (file_name.strip_suffix("-orbit.gif") else file_name.strip_suffix("-sheet.gif"))
+  (number, name) = stem.cut('-')
+  is_number = not number.is_empty() and number.bytes.all(byte => byte.is_digit())
+  if is_number and booth.is_name(try name) { some(stem) } else { none }
 }
 
 // In hundredths of a second. Browsers slow down any picture that's held for less than 2.

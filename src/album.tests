@@ -78,6 +78,46 @@ expect sheet_layout(1, Format { width: 65_535, height: 65_535 }) is not none
 expect sheet_layout(2, Format { width: 32_768, height: 2 }) is none
 expect sheet_layout(3, Format { width: 2, height: 32_768 }) is none
 
+test "a picture's name is digits, a dash, a jump's name, and one of two endings" {
+  (number, is_number) = each(
+    ("1", true),
+    ("0", true),
+    ("007", true),
+    ("99999999999999999999999", true),
+    ("", false),
+    ("+1", false),
+    ("1a", false),
+    (".1", false),
+    ("\u{663}", false),
+  )
+
+  (name, is_name) = each(
+    ("a", true),
+    ("-", true),
+    ("2-Best_man-orbit", true),
+    ("", false),
+    ("my guest", false),
+    ("a.b", false),
+    ("zo\u{eb}", false),
+    ("a\n", false),
+  )
+
+  (ending, is_ending) = each(
+    ("-orbit.gif", true),
+    ("-sheet.gif", true),
+    ("_orbit.gif", false),
+    ("-orbit.GIF", false),
+    ("-sheet.gif~", false),
+    ("-orbit", false),
+  )
+
+  stem = "{number}-{name}"
+  expect stem_of("{stem}{ending}")
+    == if is_number and is_name and is_ending { some(stem[..]) } else { none }
+}
+
+expect stem_of(each("1-orbit.gif", "-orbit.gif", "")) is none
+
 // One frame has 480 KB of pixels, and the sheet six times that.
 test "both pictures are made in less memory than one frame takes" {
   set_time_limit(120s)

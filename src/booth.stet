@@ -18,6 +18,10 @@ pub data Mistake { line_number: Int, message: Text }
 // A jump's name goes into a file's name.
 const name_bytes = ascii_set_where(c => c is 'a'..='z' | 'A'..='Z' | '0'..='9' | '-' | '_')
 
+pub fn is_name(word: Str) -> Bool {
+  not word.is_empty() and word.skip(0, name_bytes) == word.size
+}
+
 // Some editors begin a file with this.
 const byte_order_mark = "\u{feff}"
 
@@ -213,7 +217,7 @@ fn read_lines(lines: [Str]) -> Booth fails Mistake {
 
     words = line.cut('#').0.words().list()
     if words.is_empty() { continue }
-    if words.size < 2 or words[1].skip(0, name_bytes) < words[1].size {
+    if words.size < 2 or not is_name(words[1]) {
       fail Mistake { line_number, message: "the second word has to be a name, of A-Z a-z 0-9 - _" }
     }
 

@@ -61,6 +61,12 @@ fn save_pictures(folder: Path, stem: Str, shot: Take, cameras: [Camera], format:
   }
 }
 
+// Returns the names in byte order, or none of them if the folder can't be listed.
+fn old_pictures(folder: Path, saved_stems: Set<Text>) -> List<Text> {
+  names = io.list_names(folder) catch _ { return [] }
+  names.filter(name => album.stem_of(name) is some(stem) and not saved_stems.has(stem))
+}
+
 fn run(options: Options) {
   setup = read_booth(options.booth)
   var rig = Rig(setup.flashes, setup.cameras, options.seed)
@@ -75,6 +81,7 @@ fn run(options: Options) {
   print_section(report.timetable(rig, survey, setup.jumps, slots))
 
   format = Format { width: options.width, height: options.height }
+  var saved_stems = Set<Text>()
   for guest, jump in setup.jumps {
     invariant shoot.is_in_step(rig, survey, triggers, slots[..guest])
 
@@ -82,10 +89,16 @@ fn run(options: Options) {
     frames = shoot.jump(edit rig, proof_only(survey), triggers, slot)
     if options.out is some(folder) {
       shot = Take { guest, instant: slot.instant, frames }
-      save_pictures(folder.path(), "{guest + 1}-{jump.name}", shot, rig.cameras, format)
+      stem = "{guest + 1}-{jump.name}"
+      save_pictures(folder.path(), stem, shot, rig.cameras, format)
+      saved_stems.add(stem)
     }
 
     print_section(report.shot(guest + 1, jump, frames))
+  }
+
+  if options.out is some(folder) and not saved_stems.is_empty() {
+    print_section(report.old_pictures(old_pictures(folder.path(), saved_stems)))
   }
 }
 

@@ -1,4 +1,5 @@
 // These tests run the real main on a simulated machine.
+import system { FakeDisk }
 import server/scenarios { CommandResult, read_file_bytes, run_command }
 import ./colors
 import ./gif_reader
@@ -1841,4 +1842,21 @@ test "pictures that can't be saved are reported" with scenarios {
     blocked = run_command("booth --out taken")
     expect blocked.exit_code == 3 and not blocked.stdout.contains("Shot ann")
   })
+}
+
+test "a run that fails after saving some pictures names no old one" with scenarios {
+  with_booth(steady_booth, () => {
+    scenarios.write_file("a/2-bo-orbit.gif/in-the-way", "")
+    scenarios.write_file("a/3-cy-orbit.gif", "old")
+    result = run_command("booth --out a --width 8 --height 10")
+    expect result.exit_code == 3 and result.stdout == steady_report.cut_text("Shot bo").0
+  })
+}
+
+test "a folder that can't be listed has no old pictures to name"
+    with Fs, Disk, FileInfo, FileControl = FakeDisk.new() {
+  Fs.files["a/3-cy-orbit.gif"] = []
+  expect old_pictures("a", Set()) == ["3-cy-orbit.gif"]
+  Fs.denied = ["a"]
+  expect old_pictures("a", Set()).is_empty()
 }

@@ -149,3 +149,8 @@ pub fn shot(number: Int, jump: Jump, frames: [Frame]) -> Text {
   gap = if number == 1 { "\n" } else { "" }
   "{gap}Shot {jump.name}: {frames.size.with_noun("frame", "frames")}, {milliseconds(spread)} ms apart at most\n"
 }
+
+pub fn old_pictures(names: [Text]) -> Text {
+  if names.is_empty() { return "" }
+  "\n" + names.map(name => "Not from this run: {name}\n").join("")
+}

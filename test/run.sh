@@ -18,6 +18,14 @@ test "$(head -c 6 first/1-bride-orbit.gif)" = GIF89a
 "$PROGRAM" "$booth" --out second | cmp - report
 diff -r first second
 
+# With an earlier jump, all of the first run's pictures are out of date. Other names don't matter.
+{ cat "$booth"; echo 'jump early at=0s'; } > earlier.booth
+touch second/1-Zoe-orbit.gif second/10-zoe-sheet.gif "second/$(printf '4-\377-orbit.gif')"
+ln -s /nowhere second/link
+"$PROGRAM" earlier.booth --out second > report
+{ ls first; echo 1-Zoe-orbit.gif; echo 10-zoe-sheet.gif; } | LC_ALL=C sort > stale
+sed -n 's/^Not from this run: //p' report | cmp - stale
+
 # README.md's example of spares.
 "$PROGRAM" "$(dirname "$0")/../examples/spares.booth" --out spares > report
 expect_line '^Left out spare west-3: it needs 6.010 ms, .* camera new-phone .* 2.915 ms$'
