@@ -23,9 +23,13 @@ It prints the measurements, the triggers and the timetable. Among them are these
 
 The line under a camera that's left out says what would keep it. "May" means that it would fit for
 some delays that the measurements still allow, so a higher `--tests` is worth a try. The exposure is
-the shortest that keeps it with the same options, and can be pasted into the booth file. There's
-none if the flash is too unsteady, or if it would be over 3600 s. For a camera with a fallback, the
-advice goes by whichever of its two flashes does better.
+the shortest that keeps it in the same booth with the same options, and can be pasted into the booth
+file. There's none if the flash is too unsteady, or if it would be over 3600 s. For a camera with a
+fallback, the advice goes by whichever of its two flashes does better.
+
+The advised exposure has no margin. Adding, removing or changing a flash or camera can change every
+measurement, unless only exposures or fallbacks change. Here, webcam is kept with 36.765 ms, but an
+unrelated flash can leave it out again. So check the report after any other change.
 
 Open tmp/pictures/1-bride-orbit.gif in a browser to circle the first jump. 1-bride-sheet.gif has the
 same frames side by side.

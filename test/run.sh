@@ -26,6 +26,14 @@ ln -s /nowhere second/link
 { ls first; echo 1-Zoe-orbit.gif; echo 10-zoe-sheet.gif; } | LC_ALL=C sort > stale
 sed -n 's/^Not from this run: //p' report | cmp - stale
 
+# README.md's example of advice that has no margin.
+sed '/^camera webcam/s/exposure=33ms/exposure=36.765ms/' "$booth" > pasted.booth
+"$PROGRAM" pasted.booth > report
+expect_line '^Shot bride: 19 frames'
+echo 'flash fill delay=60us jitter=10us duration=600us recharge=3s' >> pasted.booth
+"$PROGRAM" pasted.booth > report
+expect_line '^Left out webcam:'
+
 # README.md's example of spares.
 "$PROGRAM" "$(dirname "$0")/../examples/spares.booth" --out spares > report
 expect_line '^Left out spare west-3: it needs 6.010 ms, .* camera new-phone .* 2.915 ms$'
