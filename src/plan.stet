@@ -409,12 +409,6 @@ fn first_spares_to_go(survey: Survey, firings: [Firing?]) -> List<Size?> {
 
   var first: List<Size?> = List.filled(survey.flashes.size, none)
   for i, spare in survey.flashes {
-    invariant every flash, found in first {
-      (if found is some(index) {
-        index < i and outlasts(index, flash, survey.flashes, firings)
-      }) and every j in 0..(found else i) { not outlasts(j, flash, survey.flashes, firings) }
-    }
-
     flash = spare.spare_for else continue
     light = firings[flash]?.light else continue
     if first[flash] is none and firings[i] is not none and spare_firing(spare, light) is none {

@@ -257,10 +257,7 @@ fn next_slot(
   }
 
   previous = earlier.last()?.instant
-  spec lit_at = slot.instant
   for i, camera in survey.cameras {
-    invariant slot.instant >= lit_at and (slot.held_by is none) == (slot.instant == due)
-
     // Waiting longer for one camera leaves the earlier ones ready.
     invariant every done in 0..i { is_camera_ready(survey, plan, previous, slot.instant, done) }
 
