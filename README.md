@@ -34,13 +34,13 @@ unrelated flash can leave it out again. So check the report after any other chan
 Open tmp/pictures/1-bride-orbit.gif in a browser to circle the first jump. 1-bride-sheet.gif has the
 same frames side by side.
 
-Nothing in the folder is removed. If a run saves pictures and succeeds, the report ends by listing
-any other names there that look like a picture's, in byte order:
+Older pictures in the folder aren't removed. If a run saves pictures and succeeds, the report ends
+with any other names there that look like a picture's, in byte order:
 
     Not from this run: 1-bride-orbit.gif
 
 Such a name is digits, `-`, a jump's name, and `-orbit.gif` or `-sheet.gif`. Subfolders aren't
-searched, and nothing is listed if the folder can't be.
+searched. If the folder can't be listed, the report adds nothing.
 
 | Option | Meaning |
 |-|-|
@@ -185,10 +185,10 @@ The timetable:
 Changing the booth, as long as the measurements stay the same, which is only tested:
 - The advised exposure keeps the camera, and no shorter one does, with either flash. If none is
   advised, no exposure up to 3600 s keeps it.
-- The advised exposure moves the camera exactly when the advice says so. The exposure that's said to
-  let it stay is the shortest that does. If none is given, none up to 3600 s does.
-- The advised exposure, pasted in alone, costs a spare its trigger exactly when the advice names one,
-  and that's the first such spare in the file.
+- The advised exposure moves the camera exactly when the advice says so. Then the exposure that's
+  said to let it stay is the shortest that does, and if there's none, none up to 3600 s does.
+- The advised exposure, pasted in alone, costs a spare its trigger exactly when the advice names
+  one, and that's the first such spare in the file.
 - A camera that's kept without fallbacks is kept with them, with the same flash and trigger.
 - With the same triggers, and tests that take just as long, using the spares makes no jump later.
 

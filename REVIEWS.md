@@ -101,3 +101,7 @@ still open.
    jump b is caught at 60 s. With 5.1 ms, both are kept and it's on time. The second report does
    name the spare. The shortest exposure rules out every spare that needs longer than the flash that
    lights the camera.
+
+## Since then
+The owner has decided all seven points. The report now warns of 2, 3 and 7, a file like that of 4
+is refused, and README.md warns of 6. Points 1 and 5 stay as they are.

@@ -113,7 +113,7 @@ awk 'BEGIN {
 test "$(grep -c '^Left out spare s[0-9]*[13579]: it needs' report)" -eq 25000
 expect_line '^ *100  j99 .* s198  *camera c19999$'
 
-# The same booth, with 20,000 more cameras that are left out. Their advice only costs the last spare.
+# That booth with shorter spares, and 20,000 left-out cameras whose advice only costs a last spare.
 awk '{ print } END {
   print "spare last for=key delay=0us jitter=0us duration=2ms recharge=60s"
   for (i = 0; i < 20000; i++) {
