@@ -2,112 +2,11 @@
 import system { FakeDisk }
 import server/scenarios { CommandResult, read_file_bytes, run_command }
 import ./colors
+import ./end_to_end/helpers {
+  front_line, key_line, nothing_fits, session, steady_booth, steady_report, wedding, with_booth,
+}
 import ./gif_reader
 import ./units
-
-// Nothing here has jitter, so every number in the report can be worked out by hand.
-const steady_booth = """
-  flash key delay=100us jitter=0us duration=1ms recharge=2s
-  camera back  angle=180 flash=key delay=30ms jitter=0us readout=5ms exposure=8ms
-  camera slow  angle=90  flash=key delay=70ms jitter=0us readout=20ms exposure=10ms
-  camera front angle=0   flash=key delay=50ms jitter=0us readout=2ms exposure=7ms
-  jump ann at=5s
-  jump bo at=6s
-  """
-
-const steady_report = """
-  Delays in ms, from 64 tests of each flash in 126.133401 s
-
-  flash    lights after
-  key    0.100 to 0.100
-
-  camera  angle     top row opens  bottom row opens
-  front       0  50.000 to 50.000  52.000 to 52.000
-  slow       90  70.000 to 70.000  90.000 to 90.000
-  back      180  30.000 to 30.000  35.000 to 35.000
-
-  Triggers in ms, counted from the instant
-
-  flash  trigger   light falls in    all rows open
-  key     -0.599  -0.499 to 0.501  -1.499 to 1.501
-
-  frame  camera  flash  trigger
-      1  front   key    -54.499
-      2  back    key    -36.499
-
-  Left out slow: its rows are surely all open for 0.000 ms, and flash key needs 1.000 ms
-    More tests can't keep it. It would fit with exposure=21.000ms
-
-  Jumps in s, counted from the end of the tests
-
-  jump  name       due    caught  waits for
-     1  ann   5.000000  5.000000
-     2  bo    6.000000  7.001100  flash key
-
-  Shot ann: 2 frames, 0.000 ms apart at most
-  Shot bo: 2 frames, 0.000 ms apart at most
-
-  """
-
-fn with_booth(text: Str, scene: fn()) {
-  scenarios.run(main, autostart: false, files: [("booth", text)], scene)
-}
-
-test "the report on a steady booth" with scenarios {
-  with_booth(steady_booth, () => {
-    expect run_command("booth") == CommandResult { stdout: steady_report }
-  })
-}
-
-const wedding_file: [u8] = embed "../examples/wedding.booth"
-
-fn wedding() -> Str { wedding_file.utf8() else panic("the sample is text") }
-
-data Session { report: Text, cameras: List<Camera>, takes: List<Take> }
-
-// What the stages give when they're called in turn. Each has its own claims and tests.
-fn session(text: Str, tests: measure.TestCount, seed: Int) -> Session {
-  setup = booth.parse(text)
-  var rig = Rig(setup.flashes, setup.cameras, seed)
-  survey = measure.survey(edit rig, tests)
-  triggers = plan.make(survey)
-  slots = schedule.make(survey, triggers, setup.jumps.map(jump => jump.due))
-  var printed = report.measurements(rig, survey, tests)
-    + report.triggers(rig, triggers)
-    + report.timetable(rig, survey, setup.jumps, slots)
-  var takes = List<Take>()
-  for guest, slot in slots {
-    frames = shoot.jump(edit rig, proof_only(survey), triggers, slot)
-    printed.add(report.shot(guest + 1, setup.jumps[guest], frames))
-    takes.push(Take { guest, instant: slot.instant, frames })
-  }
-
-  Session { report: printed, cameras: setup.cameras, takes }
-}
-
-test "any seed and number of tests reach the rig as they're given" (seed: Int, more_tests: u8)
-    with scenarios {
-  tests = 40 + Int(more_tests)
-  with_booth(wedding(), () => {
-    expect run_command("booth --seed {seed} --tests {tests}")
-      == CommandResult { stdout: session(wedding(), tests, seed).report }
-  })
-}
-
-test "each seed gives its own run, and the first is the default" with scenarios {
-  with_booth(wedding(), () => {
-    seeds = [1, 0, 2, 3, -1, -2, 257, 1 + (1 << 32), Int.max_value(), Int.min_value()]
-    reports = seeds.map(seed => run_command("booth --seed {seed}").stdout)
-    expect Set.of(reports).size == seeds.size
-    expect run_command("booth").stdout == reports[0]
-  })
-}
-
-test "a booth with no jumps is only measured and planned" with scenarios {
-  with_booth(steady_booth.cut_text("jump").0, () => {
-    expect run_command("booth") == CommandResult { stdout: steady_report.cut_text("\nJumps").0 }
-  })
-}
 
 test "bad input exits with 2, and says where the mistake is" with scenarios {
   with_booth("\njump ann", () => {
@@ -117,9 +16,6 @@ test "bad input exits with 2, and says where the mistake is" with scenarios {
       == CommandResult { exit_code: 2, stderr: "frozen-moment: \"x\": no such file or folder\n" }
   })
 }
-
-const key_line = "flash key delay=0us jitter=0us duration=1ms recharge=1s"
-const front_line = "camera front angle=0 flash=key delay=50ms jitter=0us readout=4ms exposure=8ms"
 
 test "a CR that would hide a line in a comment exits with 2, and gives the line" with scenarios {
   (text, line_number) = each(
@@ -177,18 +73,6 @@ test "a bad option exits with 2, before anything is measured" with scenarios {
   })
 }
 
-test "if no camera fits, each is named and it exits with 1" with scenarios {
-  with_booth(steady_booth.replace("100us jitter=0us", "100us jitter=1ms"), () => {
-    result = run_command("booth")
-    expect result.exit_code == 1
-    expect result.stderr == "frozen-moment: no camera fits, so there's nothing to shoot\n"
-    expect result.stdout.contains("key     unused")
-    for name in ["front", "slow", "back"] {
-      expect result.stdout.contains("Left out {name}: flash key is too unsteady")
-    }
-  })
-}
-
 // Its rows are all open for 33 - 22 - 9 = 2 ms whatever its jitter, and the flash needs 0.81 ms.
 test "a shaky camera that fits with a millisecond to spare is kept, given more tests"
     with scenarios {
@@ -202,14 +86,6 @@ test "a shaky camera that fits with a millisecond to spare is kept, given more t
     result = run_command("booth --tests 1000")
     expect result.exit_code == 0 and result.stdout.contains("Shot ann: 1 frame,")
   })
-}
-
-fn nothing_fits(stdout: Str) -> CommandResult {
-  CommandResult {
-    exit_code: 1,
-    stdout,
-    stderr: "frozen-moment: no camera fits, so there's nothing to shoot\n",
-  }
 }
 
 test "more tests can't keep a camera that's known exactly, even if it's a microsecond short"
