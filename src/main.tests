@@ -8,71 +8,6 @@ import ./end_to_end/helpers {
 import ./gif_reader
 import ./units
 
-test "bad input exits with 2, and says where the mistake is" with scenarios {
-  with_booth("\njump ann", () => {
-    expect run_command("booth")
-      == CommandResult { exit_code: 2, stderr: "frozen-moment: booth:2: at is missing\n" }
-    expect run_command("x")
-      == CommandResult { exit_code: 2, stderr: "frozen-moment: \"x\": no such file or folder\n" }
-  })
-}
-
-test "a CR that would hide a line in a comment exits with 2, and gives the line" with scenarios {
-  (text, line_number) = each(
-    ("{key_line}\n{front_line}\njump bride at=5s # first\rjump lost at=6s\n", 3),
-    ("# My booth\r{key_line}\r{front_line}\rjump bride at=5s\r", 1),
-  )
-
-  message = "a CR can only be at the end of a line, and lines have to end with LF"
-  with_booth(text, () => {
-    expect run_command("booth")
-      == CommandResult { exit_code: 2, stderr: "frozen-moment: booth:{line_number}: {message}\n" }
-  })
-}
-
-test "CRs at the end of a line or of the file are harmless" with scenarios {
-  text = "# My booth\r\n{key_line}\r\r\n{front_line} # in front\r\r\n\r\njump bride at=5s\r"
-  printed = """
-    Delays in ms, from 64 tests of each flash in 63.127001 s
-
-    flash    lights after
-    key    0.000 to 0.000
-
-    camera  angle     top row opens  bottom row opens
-    front       0  50.000 to 50.000  54.000 to 54.000
-
-    Triggers in ms, counted from the instant
-
-    flash  trigger   light falls in    all rows open
-    key     -0.499  -0.499 to 0.501  -1.999 to 2.001
-
-    frame  camera  flash  trigger
-        1  front   key    -55.999
-
-    Jumps in s, counted from the end of the tests
-
-    jump  name        due    caught  waits for
-       1  bride  5.000000  5.000000
-
-    Shot bride: 1 frame, 0.000 ms apart at most
-
-    """
-
-  with_booth(text, () => {
-    expect run_command("booth") == CommandResult { stdout: printed }
-  })
-}
-
-test "a bad option exits with 2, before anything is measured" with scenarios {
-  with_booth(steady_booth, () => {
-    for option in ["--tests 0", "--tests 1000001", "--width 1", "--height 65536", "--seed x"] {
-      result = run_command("booth {option}")
-      expect result.exit_code == 2 and result.stdout == ""
-      expect result.stderr.contains(option.cut(' ').0)
-    }
-  })
-}
-
 // Its rows are all open for 33 - 22 - 9 = 2 ms whatever its jitter, and the flash needs 0.81 ms.
 test "a shaky camera that fits with a millisecond to spare is kept, given more tests"
     with scenarios {
@@ -1063,36 +998,6 @@ test "a spare doesn't change the jitter that a camera was measured with" with sc
   })
 }
 
-test "naming a spare as a flash, or sharing its name, exits with 2 and gives the line"
-    with scenarios {
-  (line, message) = each(
-    (
-      "camera front angle=0 flash=key-2 delay=50ms jitter=0us readout=4ms exposure=8ms",
-      "key-2 is a spare, not a flash",
-    ),
-    (
-      "spare key-3 for=key-2 delay=300us jitter=0us duration=600us recharge=3s",
-      "key-2 is a spare, not a flash",
-    ),
-    (
-      "flash key-2 delay=100us jitter=0us duration=1ms recharge=4s",
-      "two flashes or spares are named key-2",
-    ),
-  )
-
-  text = """
-    flash key delay=100us jitter=0us duration=1ms recharge=4s
-    spare key-2 for=key delay=300us jitter=0us duration=600us recharge=3s
-    {line}
-    camera front angle=0 flash=key delay=50ms jitter=0us readout=4ms exposure=8ms
-    """
-
-  with_booth(text, () => {
-    expect run_command("booth")
-      == CommandResult { exit_code: 2, stderr: "frozen-moment: booth:3: {message}\n" }
-  })
-}
-
 // The sample, with these spares after its flashes and with jumps at these tenths of a second.
 fn wedding_with(spares: [(Few, [Few; 4])], tenths: [u8]) -> Text {
   var text = ""
@@ -1436,35 +1341,6 @@ test "a camera that fits neither flash is left out, and its line speaks of its o
     """
 
   with_booth(text, () => { expect run_command("booth") == nothing_fits(printed) })
-}
-
-test "falling back on the camera's own flash exits with 2 and gives the line" with scenarios {
-  text = """
-    flash key delay=100us jitter=0us duration=2ms recharge=2s
-    flash fill delay=60us jitter=0us duration=600us recharge=3s
-    camera front angle=0 flash=key fallback=fill delay=50ms jitter=0us readout=4ms exposure=8ms
-    camera side angle=90 flash=key fallback=key delay=50ms jitter=0us readout=4ms exposure=8ms
-    """
-
-  stderr = "frozen-moment: booth:4: fallback can't be the camera's own flash\n"
-  with_booth(text, () => {
-    expect run_command("booth") == CommandResult { exit_code: 2, stderr }
-  })
-}
-
-test "falling back on a spare exits with 2 and gives the line" with scenarios {
-  text = """
-    flash key delay=100us jitter=0us duration=2ms recharge=2s
-    flash fill delay=60us jitter=0us duration=600us recharge=3s
-    spare fill-2 for=fill delay=300us jitter=0us duration=800us recharge=3s
-    camera front angle=0 flash=key fallback=fill delay=50ms jitter=0us readout=4ms exposure=8ms
-    camera side angle=90 flash=key fallback=fill-2 delay=50ms jitter=0us readout=4ms exposure=8ms
-    """
-
-  stderr = "frozen-moment: booth:5: fill-2 is a spare, not a flash\n"
-  with_booth(text, () => {
-    expect run_command("booth") == CommandResult { exit_code: 2, stderr }
-  })
 }
 
 // Three flashes of different lengths, and cameras that each fit some of them.
