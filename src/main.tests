@@ -1,11 +1,10 @@
 // These tests run the real main on a simulated machine.
 import system { FakeDisk }
 import server/scenarios { CommandResult, read_file_bytes, run_command }
-import ./colors
 import ./end_to_end/helpers {
-  front_line, key_line, nothing_fits, session, steady_booth, steady_report, wedding, with_booth,
+  Few, report_on, front_line, key_line, nothing_fits, session, steady_booth, steady_report, wedding,
+  with_booth,
 }
-import ./gif_reader
 import ./units
 
 // Its rows are all open for 33 - 22 - 9 = 2 ms whatever its jitter, and the flash needs 0.81 ms.
@@ -285,8 +284,6 @@ test "after one test a readout may be 0, and an exposure over an hour isn't advi
 }
 
 // Times of a few units make near misses common, and the largest unit comes close to the limits.
-type Few = Int where 0 <= it <= 6
-
 table Unit | micros: Int {
   tiny     | 1
   usual    | 997
@@ -622,13 +619,6 @@ fn DrawnRing.text(self, pasted: (Int, Text)? = none) -> Text {
   }
 
   text
-}
-
-fn report_on(text: Str, options: Str) -> Text {
-  scenarios.write_file("booth", text)
-  result = run_command("booth {options}")
-  expect result.exit_code <= 1
-  result.stdout
 }
 
 // The indented lines under a camera's "Left out" line. There are none if it's kept.
@@ -1385,223 +1375,6 @@ test "fallbacks change no measurement, and only add the cameras that are said to
     stayed = frame_rows(found).filter(row => not found.contains("Moved {row.cut(' ').0} to"))
     expect stayed == frame_rows(plain)
     expect frame_rows(found).size + found.count("Left out c") == cameras.size
-  })
-}
-
-fn saved(path: Str) -> gif_reader.Pictures {
-  gif_reader.decode(read_file_bytes(path) else panic("{path} wasn't saved"))
-}
-
-test "--out saves both pictures of each jump, and a left-out camera changes no other frame"
-    with scenarios {
-  with_booth(steady_booth, () => {
-    expect run_command("booth --out a/b --width 8 --height 10")
-      == CommandResult { stdout: steady_report }
-    sheet = saved("a/b/1-ann-sheet.gif")
-    expect (sheet.width, sheet.height) == (16, 10)
-    two = saved("a/b/2-bo-orbit.gif").pixels
-
-    scenarios.write_file("mended", steady_booth.replace("exposure=10ms", "exposure=30ms"))
-    expect run_command("mended --out c --width 8 --height 10").exit_code == 0
-    three = saved("c/2-bo-orbit.gif").pixels
-    expect Set.of(three).size == 3 and two == [three[0], three[2]]
-  })
-}
-
-test "a frame that's lit by a spare has no dark band, and shows the same instant" with scenarios {
-  spare = "\nspare two for=key delay=9ms jitter=0us duration=3ms recharge=1s"
-  with_booth(steady_booth + spare, () => {
-    expect run_command("booth --out a --width 8 --height 10").stdout.contains("6.000000  two\n")
-    scenarios.write_file("plain", steady_booth)
-    expect run_command("plain --out b --width 8 --height 10").exit_code == 0
-
-    // Both lights have the same middle.
-    frames = saved("a/2-bo-orbit.gif").pixels
-    expect frames == saved("b/2-bo-orbit.gif").pixels
-    expect frames.all(frame => not frame.has(colors.black))
-  })
-}
-
-test "a moved camera's frame is in its place, just as if its line had named that flash"
-    with scenarios {
-  // The moved camera would have a dark band under its own flash.
-  text = "flash long delay=9ms jitter=0us duration=20ms recharge=1s\n"
-    + steady_booth.replace("exposure=10ms", "exposure=21ms")
-
-  with_booth(text.replace("90  flash=key", "90 flash=long fallback=key"), () => {
-    expect run_command("booth --out a --width 8 --height 10").stdout.contains("Moved slow to")
-    scenarios.write_file("plain", text)
-    expect run_command("plain --out b --width 8 --height 10").exit_code == 0
-
-    for name in ["1-ann-orbit", "1-ann-sheet", "2-bo-orbit", "2-bo-sheet"] {
-      expect saved("a/{name}.gif").pixels == saved("b/{name}.gif").pixels
-    }
-
-    frames = saved("a/2-bo-orbit.gif").pixels
-    expect Set.of(frames).size == 3 and frames.all(frame => not frame.has(colors.black))
-  })
-}
-
-test "each jump's files have that jump's own frames" with scenarios {
-  format = Format { width: 8, height: 10 }
-  expected = session(wedding(), tests: 64, seed: 5)
-  with_booth(wedding(), () => {
-    expect run_command("booth --out a --width 8 --height 10 --seed 5").exit_code == 0
-    for guest, stem in ["1-bride", "2-bridesmaid", "3-aunt-rosa"] {
-      shot = expected.takes[guest]
-      layout = album.sheet_layout(shot.frames.size, format) else panic("small frames fit")
-      var orbit = List<u8>(), sheet = List<u8>()
-      album.write_orbit(shot, expected.cameras, format, bytes => orbit.extend(bytes))
-      album.write_sheet(shot, expected.cameras, format, layout, bytes => sheet.extend(bytes))
-      expect read_file_bytes("a/{stem}-orbit.gif") == orbit
-      expect read_file_bytes("a/{stem}-sheet.gif") == sheet
-    }
-  })
-}
-
-test "a picture replaces its own file and no other, and is 160 by 200 unless told" with scenarios {
-  files = [("a/1-ann-orbit.gif", "old"), ("a/3-cy-orbit.gif", "kept")]
-  with_booth(steady_booth.cut_text("jump bo").0, () => {
-    for (path, text) in files { scenarios.write_file(path, text) }
-    expect run_command("booth -o a").exit_code == 0
-    orbit = saved("a/1-ann-orbit.gif")
-    expect (orbit.width, orbit.height) == (160, 200)
-    expect scenarios.read_file("a/3-cy-orbit.gif") == "kept"
-  })
-}
-
-test "pictures that this run didn't save are named in byte order, and kept" with scenarios {
-  text = "{key_line}\n{front_line}\njump bride at=5s\njump aunt at=2s\n"
-  names = [
-    "1-bride-orbit.gif",
-    "1-bride-sheet.gif",
-    "2-bride-orbit.gif",
-    "10-best-man-sheet.gif",
-    "9-groom-orbit.gif",
-    "bride-orbit.gif",
-    "3-my guest-orbit.gif",
-    "3-groom.gif",
-    "notes.txt",
-    "kept/4-groom-orbit.gif",
-  ]
-
-  printed = """
-    Delays in ms, from 64 tests of each flash in 63.127001 s
-
-    flash    lights after
-    key    0.000 to 0.000
-
-    camera  angle     top row opens  bottom row opens
-    front       0  50.000 to 50.000  54.000 to 54.000
-
-    Triggers in ms, counted from the instant
-
-    flash  trigger   light falls in    all rows open
-    key     -0.499  -0.499 to 0.501  -1.999 to 2.001
-
-    frame  camera  flash  trigger
-        1  front   key    -55.999
-
-    Jumps in s, counted from the end of the tests
-
-    jump  name        due    caught  waits for
-       1  aunt   2.000000  2.000000
-       2  bride  5.000000  5.000000
-
-    Shot aunt: 1 frame, 0.000 ms apart at most
-    Shot bride: 1 frame, 0.000 ms apart at most
-
-    Not from this run: 1-bride-orbit.gif
-    Not from this run: 1-bride-sheet.gif
-    Not from this run: 10-best-man-sheet.gif
-    Not from this run: 9-groom-orbit.gif
-
-    """
-
-  with_booth(text, () => {
-    for name in names { scenarios.write_file("pics/{name}", "old\n") }
-    expect run_command("booth --out pics --width 16 --height 20")
-      == CommandResult { stdout: printed }
-    for name in names {
-      expect (read_file_bytes("pics/{name}") == "old\n".bytes) == (name != "2-bride-orbit.gif")
-    }
-  })
-}
-
-const guest_names: List<Text> = ["ann", "Ann", "bo", "-", "2", "a-orbit", "b_1-sheet"]
-
-test "after any runs into one folder, each picture there is either new or named as old" (
-  runs: [List<Few>; 3],
-) with scenarios {
-  var pictures = Set<Text>()
-  with_booth("", () => {
-    for guests in runs {
-      for name in pictures { scenarios.write_file("pics/{name}", "old") }
-      var text = "{key_line}\n{front_line}\n"
-      for i, guest in guests.first_items(12) {
-        text.add("jump {guest_names[guest]} at={i}s\n")
-        for kind in ["orbit", "sheet"] { pictures.add("{i + 1}-{guest_names[guest]}-{kind}.gif") }
-      }
-
-      var expected = report_on(text, "")
-      printed = report_on(text, "--out pics --width 2 --height 2")
-      stale = pictures.keys().filter(name => read_file_bytes("pics/{name}") == "old".bytes)
-      if not guests.is_empty() and not stale.is_empty() {
-        expected.add("\n")
-        for name in stale.sorted() { expected.add("Not from this run: {name}\n") }
-      }
-
-      expect printed == expected
-      expect pictures.all(name => read_file_bytes("pics/{name}") is not none)
-    }
-  })
-}
-
-test "a run that saves no picture names no old one" with scenarios {
-  printed = """
-    Delays in ms, from 64 tests of each flash in 63.127001 s
-
-    flash    lights after
-    key    0.000 to 0.000
-
-    camera  angle     top row opens  bottom row opens
-    front       0  50.000 to 50.000  54.000 to 54.000
-
-    Triggers in ms, counted from the instant
-
-    flash  trigger   light falls in    all rows open
-    key     -0.499  -0.499 to 0.501  -1.999 to 2.001
-
-    frame  camera  flash  trigger
-        1  front   key    -55.999
-
-    """
-
-  with_booth("{key_line}\n{front_line}\n", () => {
-    scenarios.write_file("pics/1-bride-orbit.gif", "old\n")
-    expect run_command("booth --out pics") == CommandResult { stdout: printed }
-  })
-}
-
-test "pictures that can't be saved are reported" with scenarios {
-  with_booth(steady_booth, () => {
-    too_wide = run_command("booth --out a --width 40000")
-    expect too_wide.exit_code == 2 and read_file_bytes("a/1-ann-orbit.gif") is none
-    expect too_wide.stderr
-      == "frozen-moment: a sheet of these frames would be over 65,535 pixels on a side\n"
-
-    scenarios.write_file("taken", "")
-    blocked = run_command("booth --out taken")
-    expect blocked.exit_code == 3 and not blocked.stdout.contains("Shot ann")
-  })
-}
-
-test "a run that fails after saving some pictures names no old one" with scenarios {
-  with_booth(steady_booth, () => {
-    scenarios.write_file("a/2-bo-orbit.gif/in-the-way", "")
-    scenarios.write_file("a/3-cy-orbit.gif", "old")
-    result = run_command("booth --out a --width 8 --height 10")
-    expect result.exit_code == 3 and result.stdout == steady_report.cut_text("Shot bo").0
   })
 }
 

@@ -1,6 +1,6 @@
 // The tests in this folder run the real main on a simulated machine. This file has the booths and
 // helpers that several of them share.
-import server/scenarios { CommandResult }
+import server/scenarios { CommandResult, run_command }
 import /src/album { Take }
 import /src/booth
 import /src/hardware { Camera, Rig }
@@ -99,3 +99,14 @@ pub fn session(text: Str, tests: measure.TestCount, seed: Int) -> Session {
 
   Session { report: printed, cameras: setup.cameras, takes }
 }
+
+// Writes the booth file, and returns the report on it.
+pub fn report_on(text: Str, options: Str) -> Text {
+  scenarios.write_file("booth", text)
+  result = run_command("booth {options}")
+  expect result.exit_code <= 1
+  result.stdout
+}
+
+// A drawn number. With so few, ties and near misses are common.
+pub type Few = Int where 0 <= it <= 6
