@@ -1,6 +1,6 @@
 // When a camera moves to its fallback, what follows from that, and that it costs no camera.
 import server/scenarios { CommandResult, run_command }
-import ./helpers { Few, nothing_fits, with_booth }
+import ./helpers { Few, frame_rows, nothing_fits, with_booth }
 
 test "a camera moves to a fallback that it fits, and jumps then wait for that flash too"
     with scenarios {
@@ -315,12 +315,6 @@ fn booth_with_fallbacks(cameras: [RingCamera], has_fallbacks: Bool) -> Text {
   }
 
   text
-}
-
-// The name, flash and trigger of each camera that gives a frame.
-fn frame_rows(printed: Str) -> List<Text> {
-  rows = printed.cut_text("\nframe  camera").1 else panic("every report has this table")
-  rows.cut_text("\n\n").0.lines()[1..].map(row => row.words().list()[1..].join(" "))
 }
 
 test "fallbacks change no measurement, and only add the cameras that are said to move" (

@@ -100,11 +100,17 @@ pub fn session(text: Str, tests: measure.TestCount, seed: Int) -> Session {
   Session { report: printed, cameras: setup.cameras, takes }
 }
 
+// The name, flash and trigger of each camera that gives a frame.
+pub fn frame_rows(printed: Str) -> List<Text> {
+  rows = printed.cut_text("\nframe  camera").1 else panic("every report has this table")
+  rows.cut_text("\n\n").0.lines()[1..].map(row => row.words().list()[1..].join(" "))
+}
+
 // Writes the booth file, and returns the report on it.
 pub fn report_on(text: Str, options: Str) -> Text {
   scenarios.write_file("booth", text)
   result = run_command("booth {options}")
-  expect result.exit_code <= 1
+  expect result.exit_code == if frame_rows(result.stdout).is_empty() { 1 } else { 0 }
   result.stdout
 }
 
