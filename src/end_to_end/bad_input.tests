@@ -34,6 +34,11 @@ test "a bad option exits with 2, before anything is measured" with scenarios {
   })
 }
 
+test "only the first mistake is reported, even if a later line has a stray CR" with scenarios {
+  text = "{key_line}\nflash key delay=soon\njump bride at=5s # first\rjump lost at=6s\n"
+  check_mistake(text, 2, "two flashes are named key")
+}
+
 test "a CR that would hide a line in a comment exits with 2, and gives the line" with scenarios {
   (text, line_number) = each(
     ("{key_line}\n{front_line}\njump bride at=5s # first\rjump lost at=6s\n", 3),

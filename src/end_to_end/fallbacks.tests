@@ -259,6 +259,61 @@ test "a moved camera decides which of its fallback's spares can be used" with sc
   })
 }
 
+test "a camera moves and a spare fires in one booth, with jitter" with scenarios {
+  text = """
+    flash key delay=100us jitter=40us duration=2000us recharge=3000000us
+    spare key-2 for=key delay=300us jitter=60us duration=900us recharge=3000000us
+    flash fill delay=60us jitter=30us duration=600us recharge=1000000us
+    camera front angle=0.000 flash=key delay=52000us jitter=150us readout=3500us exposure=8000us
+    camera side angle=90.000 flash=key delay=50000us jitter=100us readout=4000us exposure=5500us fallback=fill
+    jump bride at=5000000us
+    jump groom at=6500000us
+    jump mum at=7000000us
+    """
+
+  printed = """
+    Delays in ms, from 64 tests of each flash in 189.197725 s
+
+    flash    lights after
+    key    0.100 to 0.140
+    key-2  0.300 to 0.360
+    fill   0.060 to 0.090
+
+    camera  angle     top row opens  bottom row opens
+    front       0  51.968 to 52.167  55.465 to 55.695
+    side       90  49.984 to 50.124  53.986 to 54.137
+
+    Triggers in ms, counted from the instant
+
+    flash  trigger   light falls in    all rows open
+    key     -1.119  -1.019 to 1.021  -2.135 to 2.138
+    key-2   -0.779  -0.479 to 0.481  -2.135 to 2.138
+    fill    -0.374  -0.314 to 0.316  -0.672 to 0.675
+
+    frame  camera  flash  trigger
+        1  front   key    -57.830
+        2  side    fill   -54.809
+
+    Moved side to flash fill: its rows are surely all open for 1.347 ms, and flash key needs 2.040 ms
+
+    Jumps in s, counted from the end of the tests
+
+    jump  name        due    caught  spares  waits for
+       1  bride  5.000000  5.000000  -
+       2  groom  6.500000  6.500000  key-2
+       3  mum    7.000000  8.002140  -       flash key
+
+    Shot bride: 2 frames, 0.006 ms apart at most
+    Shot groom: 2 frames, 0.009 ms apart at most
+    Shot mum: 2 frames, 0.009 ms apart at most
+
+    """
+
+  with_booth(text, () => {
+    expect run_command("booth --seed 7") == CommandResult { stdout: printed }
+  })
+}
+
 test "a camera that fits neither flash is left out, and its line speaks of its own" with scenarios {
   text = """
     flash key delay=100us jitter=0us duration=2ms recharge=2s

@@ -100,3 +100,63 @@ test "pictures that can't be saved are reported" with scenarios {
     expect blocked.exit_code == 3 and not blocked.stdout.contains("Shot ann")
   })
 }
+
+const two_camera_booth = """
+  flash key delay=0us jitter=0us duration=1ms recharge=1s
+  camera front angle=0 flash=key delay=50ms jitter=0us readout=4ms exposure=8ms
+  camera back angle=180 flash=key delay=50ms jitter=0us readout=4ms exposure=8ms
+  jump bride at=5s
+  """
+
+const report_before_the_shots = """
+  Delays in ms, from 64 tests of each flash in 63.127001 s
+
+  flash    lights after
+  key    0.000 to 0.000
+
+  camera  angle     top row opens  bottom row opens
+  front       0  50.000 to 50.000  54.000 to 54.000
+  back      180  50.000 to 50.000  54.000 to 54.000
+
+  Triggers in ms, counted from the instant
+
+  flash  trigger   light falls in    all rows open
+  key     -0.499  -0.499 to 0.501  -1.999 to 2.001
+
+  frame  camera  flash  trigger
+      1  front   key    -55.999
+      2  back    key    -55.999
+
+  Jumps in s, counted from the end of the tests
+
+  jump  name        due    caught  waits for
+     1  bride  5.000000  5.000000
+
+  """
+
+test "a sheet that's a pixel too wide ends the report at the timetable, and changes no file"
+    with scenarios {
+  with_booth(two_camera_booth, () => {
+    scenarios.write_file("pics/2-groom-orbit.gif", "old\n")
+    expect run_command("booth --out pics --width 32768 --height 2") == CommandResult {
+      exit_code: 2,
+      stdout: report_before_the_shots,
+      stderr: "frozen-moment: a sheet of these frames would be over 65,535 pixels on a side\n",
+    }
+
+    expect scenarios.read_file("pics/2-groom-orbit.gif") == "old\n"
+    for name in ["1-bride-orbit.gif", "1-bride-sheet.gif"] {
+      expect read_file_bytes("pics/{name}") is none
+    }
+  })
+}
+
+test "a folder that's really a file ends the report at the timetable, and is left as it was"
+    with scenarios {
+  with_booth(two_camera_booth, () => {
+    scenarios.write_file("taken", "not a folder\n")
+    result = run_command("booth --out taken --width 16 --height 20")
+    expect result.exit_code == 3 and result.stdout == report_before_the_shots
+    expect result.stderr.contains("taken") and scenarios.read_file("taken") == "not a folder\n"
+  })
+}

@@ -1,6 +1,6 @@
 // A whole run: its report, its options and its exit code.
 import server/scenarios { CommandResult, run_command }
-import ./helpers { session, steady_booth, steady_report, wedding, with_booth }
+import ./helpers { nothing_fits, session, steady_booth, steady_report, wedding, with_booth }
 
 test "the report on a steady booth" with scenarios {
   with_booth(steady_booth, () => {
@@ -42,4 +42,84 @@ test "if no camera fits, each is named and it exits with 1" with scenarios {
       expect result.stdout.contains("Left out {name}: flash key is too unsteady")
     }
   })
+}
+
+test "ties keep the file's order, jumps can share a name, and a byte order mark is skipped"
+    with scenarios {
+  text = """
+    \u{feff}flash fill delay=0us jitter=0us duration=1ms recharge=1s
+    flash key delay=0us jitter=0us duration=1ms recharge=1s
+    camera zed angle=22.5 flash=key delay=50ms jitter=0us readout=4ms exposure=8ms
+    camera last angle=359.999 flash=key delay=50ms jitter=0us readout=4ms exposure=8ms
+    camera abe delay=50ms jitter=0us readout=4ms exposure=8ms flash=fill angle=22.500
+    jump zoe at=5s
+    jump ann at=5000ms
+    jump zoe at=2s
+    """
+
+  printed = """
+    Delays in ms, from 64 tests of each flash in 63.127001 s
+
+    flash    lights after
+    fill   0.000 to 0.000
+    key    0.000 to 0.000
+
+    camera    angle     top row opens  bottom row opens
+    zed        22.5  50.000 to 50.000  54.000 to 54.000
+    abe        22.5  50.000 to 50.000  54.000 to 54.000
+    last    359.999  50.000 to 50.000  54.000 to 54.000
+
+    Triggers in ms, counted from the instant
+
+    flash  trigger   light falls in    all rows open
+    fill    -0.499  -0.499 to 0.501  -1.999 to 2.001
+    key     -0.499  -0.499 to 0.501  -1.999 to 2.001
+
+    frame  camera  flash  trigger
+        1  zed     key    -55.999
+        2  abe     fill   -55.999
+        3  last    key    -55.999
+
+    Jumps in s, counted from the end of the tests
+
+    jump  name       due    caught  waits for
+       1  zoe   2.000000  2.000000
+       2  zoe   5.000000  5.000000
+       3  ann   5.000000  6.001000  flash fill
+
+    Shot zoe: 3 frames, 0.000 ms apart at most
+    Shot zoe: 3 frames, 0.000 ms apart at most
+    Shot ann: 3 frames, 0.000 ms apart at most
+
+    """
+
+  with_booth(text, () => {
+    expect run_command("booth") == CommandResult { stdout: printed }
+  })
+}
+
+test "a booth with no cameras is measured, and exits with 1" with scenarios {
+  text = """
+    flash key delay=0us jitter=0us duration=1ms recharge=1s
+    jump bride at=5s
+    """
+
+  printed = """
+    Delays in ms, from 64 tests of each flash in 63.064000 s
+
+    flash    lights after
+    key    0.000 to 0.000
+
+    camera  angle  top row opens  bottom row opens
+
+    Triggers in ms, counted from the instant
+
+    flash  trigger  light falls in  all rows open
+    key     unused
+
+    frame  camera  flash  trigger
+
+    """
+
+  with_booth(text, () => { expect run_command("booth") == nothing_fits(printed) })
 }

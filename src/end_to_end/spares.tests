@@ -196,6 +196,60 @@ test "a spare that's a microsecond too long is left out, and an unused flash's s
   })
 }
 
+test "an unsteady spare is left out, and so is one that fills the rows but misses the instant"
+    with scenarios {
+  text = """
+    flash key delay=100us jitter=0us duration=2us recharge=1s
+    spare shaky for=key delay=100us jitter=2us duration=2us recharge=1s
+    spare edge for=key delay=100us jitter=3us duration=4us recharge=1s
+    spare snug for=key delay=100us jitter=0us duration=7us recharge=1s
+    camera front angle=0 flash=key delay=50ms jitter=0us readout=4ms exposure=4.007ms
+    jump bride at=5s
+    jump groom at=5.5s
+    """
+
+  printed = """
+    Delays in ms, from 64 tests of each flash in 63.070847 s
+
+    flash    lights after
+    key    0.100 to 0.100
+    shaky  0.100 to 0.102
+    edge   0.100 to 0.103
+    snug   0.100 to 0.100
+
+    camera  angle     top row opens  bottom row opens
+    front       0  50.000 to 50.000  54.000 to 54.000
+
+    Triggers in ms, counted from the instant
+
+    flash  trigger   light falls in    all rows open
+    key     -0.100   0.000 to 0.002  -0.002 to 0.005
+    shaky   unused
+    edge    unused
+    snug    -0.102  -0.002 to 0.005  -0.002 to 0.005
+
+    frame  camera  flash  trigger
+        1  front   key    -54.002
+
+    Left out spare shaky: it's too unsteady to be sure of the instant
+    Left out spare edge: it needs 0.007 ms, and the rows of camera front are surely all open for 0.007 ms
+
+    Jumps in s, counted from the end of the tests
+
+    jump  name        due    caught  spares  waits for
+       1  bride  5.000000  5.000000  -
+       2  groom  5.500000  5.500000  snug
+
+    Shot bride: 1 frame, 0.000 ms apart at most
+    Shot groom: 1 frame, 0.000 ms apart at most
+
+    """
+
+  with_booth(text, () => {
+    expect run_command("booth") == CommandResult { stdout: printed }
+  })
+}
+
 test "a spare fires until the very microsecond that its flash is ready" with scenarios {
   text = """
     flash key delay=100us jitter=0us duration=1ms recharge=4s
