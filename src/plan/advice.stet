@@ -1,0 +1,123 @@
+// Says what would keep a camera that's left out, and what else that would change.
+part of plan
+
+// A move to the fallback at position `flash`. `exposure_to_stay` is the shortest that fits the
+// camera's own flash, or none if no exposure that a camera can have does.
+pub data Move { flash: Size, exposure_to_stay: DeviceTime? }
+
+// What would keep a camera that's left out, with its own flash or its fallback. `exposure` is the
+// shortest that would with today's measurements, or none if no exposure that a camera can have
+// would. There's a `move` if that exposure only fits the fallback. `lost_spare` is the first spare
+// that has a firing today, and wouldn't with that exposure.
+pub data Advice {
+  may_more_tests_keep: Bool,
+  exposure: DeviceTime?,
+  move: Move? = none,
+  lost_spare: Size? = none,
+}
+
+// Joins the advice for a camera's own flash to the advice for its fallback, at position `flash`.
+fn Advice.with_fallback(self, other: Advice, flash: Size) -> Advice {
+  may_keep = @may_more_tests_keep or other.may_more_tests_keep
+  if other.exposure is some(exposure) and not (@exposure is some(own) and own <= exposure) {
+    move = Move { flash, exposure_to_stay: @exposure }
+    return Advice { may_more_tests_keep: may_keep, exposure, move }
+  }
+
+  Advice { may_more_tests_keep: may_keep, exposure: @exposure }
+}
+
+// At best, tests leave only the jitter in doubt, and find the shortest readout that's possible.
+fn may_more_tests_keep(camera: CameraTiming, flash: FlashTiming) -> Bool {
+  shortest_readout = max(camera.bottom.least - camera.top.most + camera.jitter, 0)
+  best_window = camera.exposure - shortest_readout - camera.jitter
+  flash.jitter < flash.duration and best_window >= flash.duration + flash.jitter
+}
+
+// For each flash, the first of its spares that has a firing, but wouldn't have one if the rows were
+// only open for the flash's own light.
+fn first_spares_to_go(survey: Survey, firings: [Firing?]) -> List<Size?> {
+  claim result.size == survey.flashes.size
+  claim every flash, found in result { is_first_to_go(found, flash, survey.flashes, firings) }
+
+  var first: List<Size?> = List.filled(survey.flashes.size, none)
+  for i, spare in survey.flashes {
+    flash = spare.spare_for else continue
+    light = firings[flash]?.light else continue
+    if first[flash] is none and firings[i] is not none and spare_firing(spare, light) is none {
+      first[flash] = i
+    }
+  }
+
+  first
+}
+
+// An advised exposure has no margin, so it narrows its flash's `open` to just that flash's light,
+// whichever camera it's for.
+fn note_lost_spares(edit roles: [Role], survey: Survey, firings: [Firing?]) {
+  first_to_go = first_spares_to_go(survey, firings)
+  for i, camera in survey.cameras {
+    if edit roles[i] is :left_out(_, advice) and advice.exposure is not none {
+      advice.lost_spare = first_to_go[advice.move?.flash else camera.flash]
+    }
+  }
+}
+
+// The rest is for claims. It shares no code with the functions above, so that a slip in them shows.
+
+// Whether the camera would fit the flash if only their jitter were left in doubt.
+pub spec fn fits_at_best(camera: CameraTiming, flash: FlashTiming) -> Bool {
+  readout = max(camera.bottom.least - camera.top.most + camera.jitter, 0)
+  flash.jitter < flash.duration
+    and camera.exposure >= readout + camera.jitter + flash.duration + flash.jitter
+}
+
+// Whether the camera would fit the flash with this exposure, and today's measurements.
+pub spec fn fits_with(camera: CameraTiming, flash: FlashTiming, exposure: Int) -> Bool {
+  light_doubt = flash.delay.most - flash.delay.least
+  row_doubt = last_opening(camera, 0) - min(camera.top.least, camera.bottom.least)
+  light_doubt < flash.duration and exposure >= row_doubt + flash.duration + light_doubt
+}
+
+// Whether the advice is the right one for a camera whose own flash is `a` and whose fallback is
+// `b`, by the measurements and the data sheets. With no fallback, both are its own.
+pub spec fn Advice.is_true_of(self, camera: CameraTiming, a: FlashTiming, b: FlashTiming) -> Bool {
+  @may_more_tests_keep == (fits_at_best(camera, a) or fits_at_best(camera, b))
+    and if @exposure is some(exposure) {
+      exposure > camera.exposure
+        and (fits_with(camera, a, exposure) or fits_with(camera, b, exposure))
+        and not (fits_with(camera, a, exposure - 1) or fits_with(camera, b, exposure - 1))
+    } else {
+      not (fits_with(camera, a, 3_600_000_000) or fits_with(camera, b, 3_600_000_000))
+    }
+    and (@move is not none) == (@exposure is some(exposure) and not fits_with(camera, a, exposure))
+    and if @move is some(move) {
+      camera.fallback == move.flash
+        and if move.exposure_to_stay is some(longer) {
+          fits_with(camera, a, longer) and not fits_with(camera, a, longer - 1)
+        } else {
+          not fits_with(camera, a, 3_600_000_000)
+        }
+    }
+}
+
+// Whether this spare of the flash has a trigger, but none would keep it within the flash's own
+// light.
+pub spec fn outlasts(spare: Int, flash: Int, flashes: [FlashTiming], firings: [Firing?]) -> Bool {
+  flashes.get(spare) is some(timing)
+    and timing.spare_for == flash
+    and firings.get(spare) is some(some(_))
+    and firings.get(flash) is some(some(usual))
+    and every trigger: Int { not spare_fits(timing, trigger, usual.light) }
+}
+
+// Whether `found` is the first spare that outlasts the flash, or none if no spare does.
+pub spec fn is_first_to_go(
+  found: Size?,
+  flash: Int,
+  flashes: [FlashTiming],
+  firings: [Firing?],
+) -> Bool {
+  (if found is some(spare) { outlasts(spare, flash, flashes, firings) })
+    and every i in 0..(found else flashes.size) { not outlasts(i, flash, flashes, firings) }
+}
