@@ -74,30 +74,56 @@ pub spec fn fits_at_best(camera: CameraTiming, flash: FlashTiming) -> Bool {
 
 // Whether the camera would fit the flash with this exposure, and today's measurements.
 pub spec fn fits_with(camera: CameraTiming, flash: FlashTiming, exposure: Int) -> Bool {
-  light_doubt = flash.delay.most - flash.delay.least
-  row_doubt = last_opening(camera, 0) - min(camera.top.least, camera.bottom.least)
-  light_doubt < flash.duration and exposure >= row_doubt + flash.duration + light_doubt
+  is_steady(flash) and exposure >= row_doubt(camera) + needed_time(flash)
 }
 
-// Whether the advice is the right one for a camera whose own flash is `a` and whose fallback is
-// `b`, by the measurements and the data sheets. With no fallback, both are its own.
-pub spec fn Advice.is_true_of(self, camera: CameraTiming, a: FlashTiming, b: FlashTiming) -> Bool {
-  @may_more_tests_keep == (fits_at_best(camera, a) or fits_at_best(camera, b))
+pub spec fn fits_either(
+  camera: CameraTiming,
+  own: FlashTiming,
+  fallback: FlashTiming,
+  exposure: Int,
+) -> Bool {
+  fits_with(camera, own, exposure) or fits_with(camera, fallback, exposure)
+}
+
+// The 3600 s that a booth file allows, and README.md promises. It's written out, and isn't the
+// code's `max_device_time`, so that the claims don't take their limit from the code that they
+// judge.
+const longest_exposure = 3_600_000_000
+
+// Whether `found` is the shortest exposure that fits the flash, or none if no camera could have it.
+pub spec fn is_shortest_exposure(
+  found: DeviceTime?,
+  camera: CameraTiming,
+  flash: FlashTiming,
+) -> Bool {
+  if found is some(exposure) {
+    fits_with(camera, flash, exposure) and not fits_with(camera, flash, exposure - 1)
+  } else {
+    not fits_with(camera, flash, longest_exposure)
+  }
+}
+
+// Whether the advice is the right one, by the measurements and the data sheets. For a camera with
+// no fallback, `fallback` is its own flash again.
+pub spec fn Advice.is_true_of(
+  self,
+  camera: CameraTiming,
+  own: FlashTiming,
+  fallback: FlashTiming,
+) -> Bool {
+  @may_more_tests_keep == (fits_at_best(camera, own) or fits_at_best(camera, fallback))
     and if @exposure is some(exposure) {
       exposure > camera.exposure
-        and (fits_with(camera, a, exposure) or fits_with(camera, b, exposure))
-        and not (fits_with(camera, a, exposure - 1) or fits_with(camera, b, exposure - 1))
+        and fits_either(camera, own, fallback, exposure)
+        and not fits_either(camera, own, fallback, exposure - 1)
     } else {
-      not (fits_with(camera, a, 3_600_000_000) or fits_with(camera, b, 3_600_000_000))
+      not fits_either(camera, own, fallback, longest_exposure)
     }
-    and (@move is not none) == (@exposure is some(exposure) and not fits_with(camera, a, exposure))
+    and (@move is not none)
+      == (@exposure is some(exposure) and not fits_with(camera, own, exposure))
     and if @move is some(move) {
-      camera.fallback == move.flash
-        and if move.exposure_to_stay is some(longer) {
-          fits_with(camera, a, longer) and not fits_with(camera, a, longer - 1)
-        } else {
-          not fits_with(camera, a, 3_600_000_000)
-        }
+      camera.fallback == move.flash and is_shortest_exposure(move.exposure_to_stay, camera, own)
     }
 }
 

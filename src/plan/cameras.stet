@@ -81,14 +81,12 @@ pub spec fn cannot_fit(camera: CameraTiming, flash: FlashTiming) -> Bool {
 
 // Whether the reason is the right one, and its figures are the measured ones.
 pub spec fn Reason.is_true_of(self, camera: CameraTiming, flash: FlashTiming) -> Bool {
-  light_doubt = flash.delay.most - flash.delay.least
-  row_doubt = max(camera.top.most, camera.bottom.most) - min(camera.top.least, camera.bottom.least)
   match self {
-    :unsteady_flash => light_doubt >= flash.duration
-    :short_window(has, needs) => light_doubt < flash.duration
-      and camera.exposure - row_doubt < needs
-      and has == max(camera.exposure - row_doubt, 0)
-      and needs == flash.duration + light_doubt
+    :unsteady_flash => not is_steady(flash)
+    :short_window(has, needs) => is_steady(flash)
+      and open_time(camera) < needs
+      and has == max(open_time(camera), 0)
+      and needs == needed_time(flash)
   }
 }
 

@@ -97,13 +97,12 @@ pub spec fn SpareReason.is_true_of(
   cameras: [CameraTiming],
   roles: [Role],
 ) -> Bool {
-  light_doubt = spare.delay.most - spare.delay.least
   match self {
-    :unsteady => light_doubt >= spare.duration
-    :short_window(camera, has, needs) => light_doubt < spare.duration
+    :unsteady => not is_steady(spare)
+    :short_window(camera, has, needs) => is_steady(spare)
       and spare.spare_for is some(flash)
       and is_tightest(cameras, roles, flash, camera)
       and has == open_time(cameras[camera])
-      and needs == spare.duration + light_doubt
+      and needs == needed_time(spare)
   }
 }

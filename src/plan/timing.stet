@@ -52,11 +52,24 @@ pub spec fn first_closing(camera: CameraTiming, trigger: Int) -> Int {
   trigger + min(camera.top.least, camera.bottom.least) + camera.exposure
 }
 
-pub spec fn open_time(camera: CameraTiming) -> Int {
-  first_closing(camera, 0) - last_opening(camera, 0)
+// How far apart the first and last moments are at which the flash may light.
+pub spec fn light_doubt(flash: FlashTiming) -> Int { flash.delay.most - flash.delay.least }
+
+// How far apart the first and last moments are at which some row may open.
+pub spec fn row_doubt(camera: CameraTiming) -> Int {
+  max(camera.top.most, camera.bottom.most) - min(camera.top.least, camera.bottom.least)
 }
+
+// Whether some trigger makes sure that the flash is alight at the instant.
+pub spec fn is_steady(flash: FlashTiming) -> Bool { light_doubt(flash) < flash.duration }
+
+// How long the rows have to be open to be sure of all of the flash's light.
+pub spec fn needed_time(flash: FlashTiming) -> Int { flash.duration + light_doubt(flash) }
+
+// How long every row is sure to be open. It's negative if one may close before another opens.
+pub spec fn open_time(camera: CameraTiming) -> Int { camera.exposure - row_doubt(camera) }
 
 // The trigger that a flash gets, whichever cameras it lights.
 pub spec fn centered_trigger(flash: FlashTiming) -> Int {
-  -flash.delay.most - (flash.duration - 1 - (flash.delay.most - flash.delay.least)) / 2
+  -flash.delay.most - (flash.duration - 1 - light_doubt(flash)) / 2
 }
