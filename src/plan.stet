@@ -18,6 +18,11 @@ pub data Firing { trigger: Int, light: Span, open: Span }
 // its spares. Any other spare has either a firing or a reason, at its position among the flashes.
 pub data Plan { firings: List<Firing?>, roles: List<Role>, spare_reasons: List<SpareReason?> }
 
+// Each camera's cue, or none if it's left out.
+pub spec fn Plan.cues(self) -> [Cue?] {
+  @roles.map(role => if role is :kept(cue) { some(cue) } else { none })
+}
+
 // Whether this flash or spare has a trigger.
 pub spec fn Plan.can_use(self, i: Int) -> Bool { @firings.get(i) is some(some(_)) }
 
@@ -52,6 +57,12 @@ pub spec fn Plan.is_safe_for(self, survey: Survey) -> Bool {
     }
 }
 
+fn role_of(camera: CameraTiming, cue: Cue?, flashes: [FlashTiming], lost_spares: [Size?]) -> Role {
+  if cue is some(kept) { return :kept(kept) }
+  :left_out(camera_reason(camera, flashes[camera.flash]), advise(camera, flashes, lost_spares))
+}
+
+// The advice comes last, since it depends on which spares the kept cameras leave room for.
 pub fn make(survey: Survey) -> Plan {
   proved require survey.names_only_flashes()
   claim result.is_safe_for(survey)
@@ -105,7 +116,7 @@ pub fn make(survey: Survey) -> Plan {
         is_nearest_fit(spare, firing.trigger, usual.open) and result.spare_reasons[i] is none
       } else {
         result.spare_reasons[i] is some(reason)
-          and reason.is_true_of(spare, survey.cameras, result.roles)
+          and reason.is_true_of(spare, survey.cameras, result.cues())
           and every trigger: Int { not spare_fits(spare, trigger, usual.open) }
       }
     } else {
@@ -113,21 +124,21 @@ pub fn make(survey: Survey) -> Plan {
     }
   }
 
-  // The advice names the first spare that outlasts the flash that it would keep the camera with.
+  // The advice names the first lost spare of the flash that it would keep the camera with.
   claim every i, camera in survey.cameras {
     if result.roles[i] is :left_out(_, advice) {
       if advice.exposure is none {
         advice.lost_spare is none
       } else {
         flash = advice.move?.flash else camera.flash
-        is_first_to_go(advice.lost_spare, flash, survey.flashes, result.firings)
+        is_first_lost_spare(advice.lost_spare, flash, survey.flashes, result.firings)
       }
     }
   }
 
-  var roles = survey.cameras.map(camera => role_of(camera, survey.flashes))
-  var firings = flash_firings(survey, roles)
-  tightest = tightest_cameras(survey, roles)
+  cues = survey.cameras.map(camera => cue_of(camera, survey.flashes))
+  var firings = flash_firings(survey, cues)
+  tightest = tightest_cameras(survey, cues)
   var spare_reasons: List<SpareReason?> = List.filled(survey.flashes.size, none)
   for i, spare in survey.flashes {
     flash = spare.spare_for else continue
@@ -139,6 +150,8 @@ pub fn make(survey: Survey) -> Plan {
     }
   }
 
-  note_lost_spares(edit roles, survey, firings)
+  lost_spares = first_lost_spares(survey, firings)
+  roles =
+    List.filled_by(cues.size, i => role_of(survey.cameras[i], cues[i], survey.flashes, lost_spares))
   Plan { firings, roles, spare_reasons }
 }

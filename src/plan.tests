@@ -15,6 +15,11 @@ fn camera_of(exposure: Int, flash: Size = 0) -> CameraTiming {
   }
 }
 
+// The role of a booth's only camera.
+fn role_alone(camera: CameraTiming, flashes: [FlashTiming]) -> Role {
+  make(Survey { flashes, cameras: [camera], ended: 0 }).roles[0]
+}
+
 test "a flash's window is the intersection of its cameras', and an unused flash doesn't fire" {
   flash = flash_of(bounds(50, 70), 101)
   cameras = [camera_of(1_451), camera_of(451, flash: 0), camera_of(450, flash: 1)]
@@ -37,12 +42,14 @@ test "a flash's window is the intersection of its cameras', and an unused flash 
 }
 
 test "a camera whose top closes before its bottom opens has no window" {
-  expect role_of(camera_of(200), [flash_of(bounds(0, 0), 5)]) is :left_out(:short_window(0, 5), _)
+  expect role_alone(camera_of(200), [flash_of(bounds(0, 0), 5)])
+    is :left_out(:short_window(0, 5), _)
 }
 
 test "a flash has to last longer than its delay is in doubt" {
-  expect role_of(camera_of(9_000), [flash_of(bounds(50, 70), 20)]) is :left_out(:unsteady_flash, _)
-  expect role_of(camera_of(9_000), [flash_of(bounds(50, 70), 21)]) is :kept(_)
+  expect role_alone(camera_of(9_000), [flash_of(bounds(50, 70), 20)])
+    is :left_out(:unsteady_flash, _)
+  expect role_alone(camera_of(9_000), [flash_of(bounds(50, 70), 21)]) is :kept(_)
 }
 
 // Tries every delay of the flash against every delay of a row.
@@ -94,7 +101,7 @@ fn fits_for_some_delays(camera: CameraTiming, flash: FlashTiming) -> Bool {
         }
 
         known_flash = FlashTiming { ..flash, delay: bounds(lit, lit + flash.jitter) }
-        if role_of(known_camera, [known_flash]) is :kept(_) { return true }
+        if role_alone(known_camera, [known_flash]) is :kept(_) { return true }
       }
     }
   }
@@ -111,7 +118,7 @@ test "more tests may keep a camera exactly if some delays that are still possibl
   bottom = bounds(10 + 2 * readout - early, 10 + 2 * readout + jitter + late)
   for exposure in 1..=40 {
     camera = CameraTiming { flash: 0, top, bottom, jitter, exposure }
-    if role_of(camera, [flash]) is :left_out(_, advice) {
+    if role_alone(camera, [flash]) is :left_out(_, advice) {
       expect advice.may_more_tests_keep == fits_for_some_delays(camera, flash)
     }
   }
@@ -119,9 +126,9 @@ test "more tests may keep a camera exactly if some delays that are still possibl
 
 test "an exposure is advised up to the longest that a booth file allows" {
   longest = hardware.max_device_time
-  expect role_of(camera_of(1), [flash_of(bounds(0, 0), longest - 330)])
+  expect role_alone(camera_of(1), [flash_of(bounds(0, 0), longest - 330)])
     is :left_out(_, Advice { exposure: some(3_600_000_000), .. })
-  expect role_of(camera_of(1), [flash_of(bounds(0, 0), longest - 329)])
+  expect role_alone(camera_of(1), [flash_of(bounds(0, 0), longest - 329)])
     is :left_out(_, Advice { exposure: none, .. })
 }
 
@@ -216,11 +223,11 @@ test "the advice for a camera with a fallback is the better of what each flash n
   )
 
   camera = with_fallback(camera_of(429), 1)
-  expect role_of(camera, [first, second]) is :left_out(_, found) and found == advice
+  expect role_alone(camera, [first, second]) is :left_out(_, found) and found == advice
 
   // The other way around, the better flash is the fallback.
   moves = first != second and advice.exposure is not none
   move = if moves { some(Move { flash: 1, exposure_to_stay }) } else { none }
-  expect role_of(camera, [second, first]) is :left_out(_, swapped)
+  expect role_alone(camera, [second, first]) is :left_out(_, swapped)
     and swapped == Advice { ..advice, move }
 }

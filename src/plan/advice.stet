@@ -16,15 +16,32 @@ pub data Advice {
   lost_spare: Size? = none,
 }
 
-// Joins the advice for a camera's own flash to the advice for its fallback, at position `flash`.
-fn Advice.with_fallback(self, other: Advice, flash: Size) -> Advice {
-  may_keep = @may_more_tests_keep or other.may_more_tests_keep
-  if other.exposure is some(exposure) and not (@exposure is some(own) and own <= exposure) {
-    move = Move { flash, exposure_to_stay: @exposure }
-    return Advice { may_more_tests_keep: may_keep, exposure, move }
+// Advises a camera that fits neither of its flashes. `lost_spares` is from `first_lost_spares`.
+fn advise(camera: CameraTiming, flashes: [FlashTiming], lost_spares: [Size?]) -> Advice {
+  fallback = camera.fallback else camera.flash
+  may_keep = may_more_tests_keep(camera, flashes[camera.flash])
+    or may_more_tests_keep(camera, flashes[fallback])
+
+  exposure_to_stay = shortest_exposure(camera, flashes[camera.flash])
+  if shortest_exposure(camera, flashes[fallback]) is some(exposure)
+      and not (exposure_to_stay is some(own) and own <= exposure) {
+    move = Move { flash: fallback, exposure_to_stay }
+    return Advice {
+      may_more_tests_keep: may_keep,
+      exposure,
+      move,
+      lost_spare: lost_spares[fallback],
+    }
   }
 
-  Advice { may_more_tests_keep: may_keep, exposure: @exposure }
+  exposure = exposure_to_stay else return Advice { may_more_tests_keep: may_keep, exposure: none }
+  Advice { may_more_tests_keep: may_keep, exposure, lost_spare: lost_spares[camera.flash] }
+}
+
+// The exposure at which the camera would just fit the flash, if a camera can have it.
+fn shortest_exposure(camera: CameraTiming, flash: FlashTiming) -> DeviceTime? {
+  if is_too_unsteady(flash) { return none }
+  DeviceTime.of(camera.exposure - slack(camera, flash))
 }
 
 // At best, tests leave only the jitter in doubt, and find the shortest readout that's possible.
@@ -34,11 +51,11 @@ fn may_more_tests_keep(camera: CameraTiming, flash: FlashTiming) -> Bool {
   flash.jitter < flash.duration and best_window >= flash.duration + flash.jitter
 }
 
-// For each flash, the first of its spares that has a firing, but wouldn't have one if the rows were
-// only open for the flash's own light.
-fn first_spares_to_go(survey: Survey, firings: [Firing?]) -> List<Size?> {
+// For each flash, the first spare that an advised exposure would cost it. That exposure has no
+// margin, so it narrows the flash's `open` to just its own light, whichever camera it's for.
+fn first_lost_spares(survey: Survey, firings: [Firing?]) -> List<Size?> {
   claim result.size == survey.flashes.size
-  claim every flash, found in result { is_first_to_go(found, flash, survey.flashes, firings) }
+  claim every flash, found in result { is_first_lost_spare(found, flash, survey.flashes, firings) }
 
   var first: List<Size?> = List.filled(survey.flashes.size, none)
   for i, spare in survey.flashes {
@@ -50,17 +67,6 @@ fn first_spares_to_go(survey: Survey, firings: [Firing?]) -> List<Size?> {
   }
 
   first
-}
-
-// An advised exposure has no margin, so it narrows its flash's `open` to just that flash's light,
-// whichever camera it's for.
-fn note_lost_spares(edit roles: [Role], survey: Survey, firings: [Firing?]) {
-  first_to_go = first_spares_to_go(survey, firings)
-  for i, camera in survey.cameras {
-    if edit roles[i] is :left_out(_, advice) and advice.exposure is not none {
-      advice.lost_spare = first_to_go[advice.move?.flash else camera.flash]
-    }
-  }
 }
 
 // The rest is for claims. It shares no code with the functions above, so that a slip in them shows.
@@ -127,9 +133,14 @@ pub spec fn Advice.is_true_of(
     }
 }
 
-// Whether this spare of the flash has a trigger, but none would keep it within the flash's own
-// light.
-pub spec fn outlasts(spare: Int, flash: Int, flashes: [FlashTiming], firings: [Firing?]) -> Bool {
+// Whether this spare of the flash has a trigger, but would lose it if the rows were only open for
+// the flash's own light.
+pub spec fn is_lost_spare(
+  spare: Int,
+  flash: Int,
+  flashes: [FlashTiming],
+  firings: [Firing?],
+) -> Bool {
   flashes.get(spare) is some(timing)
     and timing.spare_for == flash
     and firings.get(spare) is some(some(_))
@@ -137,13 +148,13 @@ pub spec fn outlasts(spare: Int, flash: Int, flashes: [FlashTiming], firings: [F
     and every trigger: Int { not spare_fits(timing, trigger, usual.light) }
 }
 
-// Whether `found` is the first spare that outlasts the flash, or none if no spare does.
-pub spec fn is_first_to_go(
+// Whether `found` is the first such spare of the flash, or none if it has none.
+pub spec fn is_first_lost_spare(
   found: Size?,
   flash: Int,
   flashes: [FlashTiming],
   firings: [Firing?],
 ) -> Bool {
-  (if found is some(spare) { outlasts(spare, flash, flashes, firings) })
-    and every i in 0..(found else flashes.size) { not outlasts(i, flash, flashes, firings) }
+  (if found is some(spare) { is_lost_spare(spare, flash, flashes, firings) })
+    and every i in 0..(found else flashes.size) { not is_lost_spare(i, flash, flashes, firings) }
 }

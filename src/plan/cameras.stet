@@ -9,55 +9,44 @@ pub type Reason =
 // is its fallback, `moved_for` is why it doesn't fit its own.
 pub data Cue { flash: Size, trigger: Int, moved_for: Reason? = none }
 
-// Centers the camera's window on the light of this flash, whose position is `index`.
-fn role_with(camera: CameraTiming, flash: FlashTiming, index: Size) -> Role {
-  claim if result is :kept(cue) {
-    cue.flash == index
-      and cue.moved_for is none
-      and is_centered_on(camera, cue.trigger, flash)
-      and lights_the_instant(flash, flash_trigger(flash))
-      and catches_the_light(camera, cue.trigger, flash, flash_trigger(flash))
-  }
-
-  claim if result is :left_out(reason, advice) {
+// Centers the camera's window on the flash's light, or returns none if it doesn't fit.
+fn camera_trigger(camera: CameraTiming, flash: FlashTiming) -> Int? {
+  claim if result is some(trigger) {
+    is_centered_on(camera, trigger, flash)
+      and lights_the_instant(flash, centered_trigger(flash))
+      and catches_the_light(camera, trigger, flash, centered_trigger(flash))
+  } else {
     cannot_fit(camera, flash)
-      and reason.is_true_of(camera, flash)
-      and advice.is_true_of(camera, flash, flash)
   }
 
-  may_keep = may_more_tests_keep(camera, flash)
-  if flash.delay.spread() >= flash.duration {
-    return :left_out(:unsteady_flash, Advice { may_more_tests_keep: may_keep, exposure: none })
-  }
-
+  margin = slack(camera, flash)
+  if is_too_unsteady(flash) or margin < 0 { return none }
   light = possible_light(flash, flash_trigger(flash))
-  window = sure_window(camera, 0)
-  slack = window.length() - light.length()
-  if slack < 0 {
-    reason = Reason.short_window(max(window.length(), 0), light.length())
-    exposure = DeviceTime.of(camera.exposure - slack)
-    return :left_out(reason, Advice { may_more_tests_keep: may_keep, exposure })
-  }
-
-  :kept(Cue { flash: index, trigger: light.start - slack / 2 - window.start })
+  light.start - margin / 2 - sure_window(camera, 0).start
 }
 
-// A camera stays with its own flash if it fits that, and otherwise tries its fallback.
-fn role_of(camera: CameraTiming, flashes: [FlashTiming]) -> Role {
-  own = role_with(camera, flashes[camera.flash], camera.flash)
-  :left_out(reason, advice) = own else return own
-  fallback = camera.fallback else return own
-  match role_with(camera, flashes[fallback], fallback) {
-    :kept(cue) => :kept(Cue { ..cue, moved_for: reason })
-    :left_out(_, other) => :left_out(reason, advice.with_fallback(other, fallback))
-  }
+// Why the camera doesn't fit a flash for which it has no trigger.
+fn camera_reason(camera: CameraTiming, flash: FlashTiming) -> Reason {
+  if is_too_unsteady(flash) { return :unsteady_flash }
+  :short_window(max(sure_window(camera, 0).length(), 0), possible_light(flash, 0).length())
+}
+
+// A camera stays with its own flash if it fits that, and otherwise tries its fallback. It has no
+// cue if it fits neither.
+fn cue_of(camera: CameraTiming, flashes: [FlashTiming]) -> Cue? {
+  own = flashes[camera.flash]
+  if camera_trigger(camera, own) is some(trigger) { return Cue { flash: camera.flash, trigger } }
+
+  fallback = try camera.fallback
+  trigger = try camera_trigger(camera, flashes[fallback])
+  Cue { flash: fallback, trigger, moved_for: camera_reason(camera, own) }
 }
 
 // Gives a firing to each flash that has a kept camera.
-fn flash_firings(survey: Survey, roles: [Role]) -> List<Firing?> {
+fn flash_firings(survey: Survey, cues: [Cue?]) -> List<Firing?> {
   var firings: List<Firing?> = List.filled(survey.flashes.size, none)
   for i, camera in survey.cameras {
-    :kept(cue) = roles[i] else continue
+    cue = cues[i] else continue
     flash = survey.flashes[cue.flash]
     trigger = flash_trigger(flash)
     window = sure_window(camera, cue.trigger)

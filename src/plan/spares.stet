@@ -25,23 +25,23 @@ fn spare_firing(spare: FlashTiming, open: Span) -> Firing? {
 }
 
 // For each flash, the first of its kept cameras whose window is the shortest.
-fn tightest_cameras(survey: Survey, roles: [Role]) -> List<Size?> {
+fn tightest_cameras(survey: Survey, cues: [Cue?]) -> List<Size?> {
   claim result.size == survey.flashes.size
   claim every flash, found in result {
-    if found is some(index) { is_tightest(survey.cameras, roles, flash, index) }
+    if found is some(index) { is_tightest(survey.cameras, cues, flash, index) }
   }
 
   var tightest: List<Size?> = List.filled(survey.flashes.size, none)
   for i, camera in survey.cameras {
     invariant every flash, found in tightest {
-      if found is some(index) { is_tightest(survey.cameras[..i], roles, flash, index) }
+      if found is some(index) { is_tightest(survey.cameras[..i], cues, flash, index) }
     }
 
     invariant every j in 0..i {
-      if roles.get(j) is some(:kept(done)) { tightest.get(done.flash) is some(some(_)) }
+      if cues.get(j) is some(some(done)) { tightest.get(done.flash) is some(some(_)) }
     }
 
-    :kept(cue) = roles[i] else continue
+    cue = cues[i] else continue
     if tightest[cue.flash] is some(other)
         and sure_window(survey.cameras[other], 0).length() <= sure_window(camera, 0).length() {
       continue
@@ -54,7 +54,7 @@ fn tightest_cameras(survey: Survey, roles: [Role]) -> List<Size?> {
 }
 
 fn spare_reason(spare: FlashTiming, cameras: [CameraTiming], tightest: Size) -> SpareReason {
-  if spare.delay.spread() >= spare.duration { return :unsteady }
+  if is_too_unsteady(spare) { return :unsteady }
   has = sure_window(cameras[tightest], 0).length()
   :short_window(tightest, has, possible_light(spare, 0).length())
 }
@@ -78,12 +78,12 @@ pub spec fn is_nearest_fit(spare: FlashTiming, trigger: Int, open: Span) -> Bool
 }
 
 // Whether this is the first of the flash's kept cameras whose rows are all open for the least time.
-pub spec fn is_tightest(cameras: [CameraTiming], roles: [Role], flash: Int, index: Int) -> Bool {
+pub spec fn is_tightest(cameras: [CameraTiming], cues: [Cue?], flash: Int, index: Int) -> Bool {
   cameras.get(index) is some(tightest)
-    and roles.get(index) is some(role)
-    and role.is_lit_by(flash)
+    and cues.get(index) is some(some(cue))
+    and cue.flash == flash
     and every i, camera in cameras {
-      if roles.get(i) is some(other) and other.is_lit_by(flash) {
+      if cues.get(i) is some(some(other)) and other.flash == flash {
         open_time(tightest) < open_time(camera)
           or (open_time(tightest) == open_time(camera) and index <= i)
       }
@@ -95,13 +95,13 @@ pub spec fn SpareReason.is_true_of(
   self,
   spare: FlashTiming,
   cameras: [CameraTiming],
-  roles: [Role],
+  cues: [Cue?],
 ) -> Bool {
   match self {
     :unsteady => not is_steady(spare)
     :short_window(camera, has, needs) => is_steady(spare)
       and spare.spare_for is some(flash)
-      and is_tightest(cameras, roles, flash, camera)
+      and is_tightest(cameras, cues, flash, camera)
       and has == open_time(cameras[camera])
       and needs == needed_time(spare)
   }

@@ -16,6 +16,14 @@ fn possible_light(flash: FlashTiming, trigger: Int) -> Span {
   Span { start: trigger + flash.delay.least, end: trigger + flash.delay.most + flash.duration }
 }
 
+// Whether the flash might be dark at the instant, whatever its trigger.
+fn is_too_unsteady(flash: FlashTiming) -> Bool { flash.delay.spread() >= flash.duration }
+
+// How much longer the camera's rows are all open than the flash needs. It's negative for a miss.
+fn slack(camera: CameraTiming, flash: FlashTiming) -> Int {
+  sure_window(camera, 0).length() - possible_light(flash, 0).length()
+}
+
 // The trigger that centers the flash's light on the instant.
 fn flash_trigger(flash: FlashTiming) -> Int {
   -flash.delay.most - (flash.duration - 1 - flash.delay.spread()) / 2
