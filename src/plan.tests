@@ -23,21 +23,14 @@ fn role_alone(camera: CameraTiming, flashes: [FlashTiming]) -> Role {
 test "a flash's window is the intersection of its cameras', and an unused flash doesn't fire" {
   flash = flash_of(bounds(50, 70), 101)
   cameras = [camera_of(1_451), camera_of(451, flash: 0), camera_of(450, flash: 1)]
+  light = Span { start: -60, end: 61 }
   expect make(Survey { flashes: [flash, flash], cameras, ended: 0 }) == Plan {
-    firings: [
-      Firing {
-        trigger: -110,
-        light: Span { start: -60, end: 61 },
-        open: Span { start: -60, end: 61 },
-      },
-      none,
-    ],
+    duties: [:used(Firing { trigger: -110, light, open: light }), :unused],
     roles: [
       :kept(Cue { flash: 0, trigger: -1_890 }),
       :kept(Cue { flash: 0, trigger: -1_390 }),
       :left_out(:short_window(120, 121), Advice { may_more_tests_keep: true, exposure: 451 }),
     ],
-    spare_reasons: [none, none],
   }
 }
 
@@ -79,10 +72,10 @@ test "agrees with a search of every pair of triggers" (sizes: [Small; 8]) {
 
   plan = make(Survey { flashes: [flash], cameras: [camera], ended: 0 })
   if plan.roles[0] is :kept(cue) {
-    expect plan.firings[0] is some(firing)
+    expect plan.duties[0] is :used(firing)
       and always_works(camera, cue.trigger, flash, firing.trigger)
   } else {
-    expect plan.firings[0] is none
+    expect plan.duties[0] is :unused
     for camera_at in -30..=0 {
       for flash_at in -15..=0 { expect not always_works(camera, camera_at, flash, flash_at) }
     }
@@ -132,6 +125,11 @@ test "an exposure is advised up to the longest that a booth file allows" {
     is :left_out(_, Advice { exposure: none, .. })
 }
 
+fn open_of(plan: Plan, flash: Size) -> Span {
+  :used(firing) = plan.duties[flash] else panic("the flash has a camera")
+  firing.open
+}
+
 fn spare_of(flash: Size, delay: Bounds, duration: Int) -> FlashTiming {
   FlashTiming { ..flash_of(delay, duration), spare_for: flash }
 }
@@ -150,17 +148,16 @@ test "a spare's trigger agrees with a search of every trigger" {
   cameras = [camera_of(each(334..=340))]
   spare = spare_of(0, bounds(3, 3 + each(0..=5)), each(1..=11))
   plan = make(Survey { flashes: [flash, spare], cameras, ended: 0 })
-  open = plan.firings[0]?.open else panic("the camera fits")
+  open = open_of(plan, 0)
 
   working = List.filled_by(30, i => -i).filter(at => spare_always_works(spare, at, open))
   nearest = working.min_by(at => (at - flash_trigger(spare)).abs())
-  expect plan.firings[1] == nearest.map(trigger => Firing {
-    trigger,
-    light: Span { start: trigger + 3, end: trigger + spare.delay.most + spare.duration },
-    open,
-  })
-
-  expect (plan.spare_reasons[1] is none) == (nearest is not none)
+  if nearest is some(trigger) {
+    light = Span { start: trigger + 3, end: trigger + spare.delay.most + spare.duration }
+    expect plan.duties[1] == :used(Firing { trigger, light, open })
+  } else {
+    expect plan.duties[1] is :left_out(_)
+  }
 }
 
 test "a spare that's left out names the first of its flash's tightest kept cameras" {
@@ -178,16 +175,17 @@ test "a spare that's left out names the first of its flash's tightest kept camer
     ((exposure, flash_index)) => camera_of(exposure, flash_index)
   )
   plan = make(Survey { flashes, cameras, ended: 0 })
-  expect plan.spare_reasons == [none, none, :short_window(3, 170, 171), :unsteady, none, none]
-  expect plan.firings[2..].all(firing => firing is none)
+  expect plan.duties[..2].all(duty => duty is :used(_))
+  expect plan.duties[2..]
+    == [:left_out(:short_window(3, 170, 171)), :left_out(:unsteady_flash), :unused, :unused]
 }
 
 // The window is from -2 to 5, and this spare would need -3 to 4.
 test "a spare that fills the window is left out if it would then miss the instant" {
   flashes = [flash_of(bounds(0, 0), 2), spare_of(0, bounds(0, 3), 4)]
   plan = make(Survey { flashes, cameras: [camera_of(337)], ended: 0 })
-  expect plan.firings[0]?.open == Span { start: -2, end: 5 } and plan.firings[1] is none
-  expect plan.spare_reasons[1] == :short_window(0, 7, 7)
+  expect open_of(plan, 0) == Span { start: -2, end: 5 }
+  expect plan.duties[1] == :left_out(:short_window(0, 7, 7))
 }
 
 fn with_fallback(camera: CameraTiming, fallback: Size) -> CameraTiming {
@@ -205,8 +203,8 @@ test "a camera moves only if it fits its fallback and not its own flash, to the 
   ]
 
   expect plan.roles[3] is :left_out(:short_window(99, 200), _)
-  expect plan.firings[0]?.open == Span { start: -99, end: 101 }
-  expect plan.firings[1]?.open == Span { start: -49, end: 51 }
+  expect open_of(plan, 0) == Span { start: -99, end: 101 }
+  expect open_of(plan, 1) == Span { start: -49, end: 51 }
 }
 
 test "the advice for a camera with a fallback is the better of what each flash needs" {

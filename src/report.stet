@@ -55,7 +55,7 @@ fn move_warning(move: Move, rig: Rig, own_flash: Str) -> Text {
 
 fn spare_explanation(reason: SpareReason, rig: Rig) -> Text {
   match reason {
-    :unsteady => "it's too unsteady to be sure of the instant"
+    :unsteady_flash => "it's too unsteady to be sure of the instant"
     :short_window(camera, has, needs) => "it needs {milliseconds(needs)} ms, and the rows of "
       + "camera {rig.cameras[camera].name} are surely all open for {milliseconds(has)} ms"
   }
@@ -64,7 +64,7 @@ fn spare_explanation(reason: SpareReason, rig: Rig) -> Text {
 pub fn triggers(rig: Rig, plan: Plan) -> Text {
   var flashes: List<List<Text>> = [["flash", "trigger", "light falls in", "all rows open"]]
   for i, flash in rig.flashes {
-    if plan.firings[i] is some(Firing { trigger, light, open }) {
+    if plan.duties[i] is :used(Firing { trigger, light, open }) {
       flashes.push([
         flash.name,
         milliseconds(trigger),
@@ -99,7 +99,7 @@ pub fn triggers(rig: Rig, plan: Plan) -> Text {
   }
 
   for i, spare in rig.flashes {
-    reason = plan.spare_reasons[i] else continue
+    :left_out(reason) = plan.duties[i] else continue
     notes.add("Left out spare {spare.name}: {spare_explanation(reason, rig)}\n")
   }
 

@@ -59,11 +59,11 @@ test "each device has its own measurements" {
 }
 
 test "each camera is listed with its own flash, whether it gives a frame or is left out" {
-  firings: List<Firing?> = [
-    none,
-    Firing { trigger: -11, light: span(-12, 13), open: span(-14, 15) },
-    Firing { trigger: -21, light: span(-22, 23), open: span(-24, 25) },
-    none,
+  duties: List<plan.Duty> = [
+    :unused,
+    :used(Firing { trigger: -11, light: span(-12, 13), open: span(-14, 15) }),
+    :used(Firing { trigger: -21, light: span(-22, 23), open: span(-24, 25) }),
+    :unused,
   ]
 
   roles: List<plan.Role> = [
@@ -74,7 +74,7 @@ test "each camera is listed with its own flash, whether it gives a frame or is l
     :kept(Cue { flash: 1, trigger: -33 }),
   ]
 
-  expect triggers(rig(), Plan { firings, roles, spare_reasons: List.filled(4, none) }) == """
+  expect triggers(rig(), Plan { duties, roles }) == """
 
     Triggers in ms, counted from the instant
 
@@ -107,8 +107,10 @@ fn rig_with_spares() -> Rig {
 test "spares that are left out follow the cameras, in the file's order" {
   var roles = List.filled(5, plan.Role.kept(Cue { flash: 2, trigger: -31 }))
   roles[1] = :left_out(:unsteady_flash, Advice { may_more_tests_keep: true, exposure: none })
-  spare_reasons: List<SpareReason?> = [none, none, none, none, :short_window(3, 54, 55), :unsteady]
-  text = triggers(rig_with_spares(), Plan { firings: List.filled(6, none), roles, spare_reasons })
+  var duties = List.filled(6, plan.Duty.unused)
+  duties[4] = :left_out(:short_window(3, 54, 55))
+  duties[5] = :left_out(:unsteady_flash)
+  text = triggers(rig_with_spares(), Plan { duties, roles })
   expect text.ends_with("""
 
     Left out b: flash shaky is too unsteady to be sure of the instant

@@ -49,8 +49,8 @@ pub spec fn is_flash_ready(
   i: Int,
 ) -> Bool {
   if survey.flashes.get(i) is some(flash)
-      and i < plan.firings.size
-      and plan.firings[i] is some(firing) {
+      and i < plan.duties.size
+      and plan.duties[i] is :used(firing) {
     instant + firing.trigger >= max(flash.charged_at, survey.ended)
       and if previous is some(before) {
         dark_at = before + firing.trigger + flash.delay.most + flash.duration
@@ -200,7 +200,7 @@ fn teams_of(survey: Survey, plan: Plan) -> List<List<Size>> {
 
   var teams = List.filled(survey.flashes.size, List<Size>())
   for i, flash in survey.flashes {
-    if plan.firings[i] is not none { teams[flash.spare_for else i].push(i) }
+    if plan.duties[i] is :used(_) { teams[flash.spare_for else i].push(i) }
   }
 
   teams
@@ -210,7 +210,7 @@ fn teams_of(survey: Survey, plan: Plan) -> List<List<Size>> {
 fn ready_from(survey: Survey, plan: Plan, i: Size, last_fired: Int?) -> Int {
   claim is_ready_time(survey, plan, i, last_fired, result)
 
-  firing = plan.firings[i] else return Int.max_value()
+  :used(firing) = plan.duties[i] else return Int.max_value()
   flash = survey.flashes[i]
   after_tests = max(flash.charged_at, survey.ended) - firing.trigger
   before = last_fired else return after_tests
@@ -386,9 +386,9 @@ pub proof fn exactly_one_fires(survey: Survey, plan: Plan, slot: Slot, flash: Si
 // Whether `plain` is this plan, with none of its spares in use.
 pub spec fn is_without_spares(survey: Survey, plan: Plan, plain: Plan) -> Bool {
   plain.roles == plan.roles
-    and plain.firings.size == plan.firings.size
-    and every i, firing in plan.firings {
-      plain.firings[i] == if survey.flash_of(i) == i { firing } else { none }
+    and plain.duties.size == plan.duties.size
+    and every i, duty in plan.duties {
+      plain.duties[i].firing() == if survey.flash_of(i) == i { duty.firing() } else { none }
     }
 }
 

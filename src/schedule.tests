@@ -93,7 +93,7 @@ type Model {
 // The flash itself if it's ready, or else the first of its ready spares.
 fn Model.choice(self, flash: Size, instant: Int) -> Size? {
   for i, timing in @survey.flashes {
-    firing = @plan.firings[i] else continue
+    :used(firing) = @plan.duties[i] else continue
     if (i == flash or timing.spare_for == flash) and instant + firing.trigger >= @charged_at[i] {
       return i
     }
@@ -132,7 +132,7 @@ fn Model.jump(edit self, due: Int) -> Slot {
     if fired != i { slot.spares.push(fired) }
     if slot.held_by == :flash(i) { slot.held_by = :flash(fired) }
 
-    firing = @plan.firings[fired] else panic("it was chosen")
+    :used(firing) = @plan.duties[fired] else panic("it was chosen")
     @charged_at[fired] = slot.instant + firing.light.end + @survey.flashes[fired].recharge
     @free_at[i] = slot.instant + @camera_trigger(i) + camera.bottom.most + camera.exposure
   }

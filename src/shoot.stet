@@ -27,7 +27,7 @@ pub spec fn Frame.keeps_promises(self, rig: Rig, survey: Survey, plan: Plan, slo
     and any i, flash in rig.flashes {
       survey.flash_of(i) == cue.flash
         and slot.fires(survey, plan, i)
-        and plan.firings.get(i) is some(some(firing))
+        and plan.duties.get(i) is some(:used(firing))
         and flash.can_give(@light, instant + firing.trigger)
         and instant + firing.light.start <= @light.start
         and @light.end <= instant + firing.light.end
@@ -37,8 +37,8 @@ pub spec fn Frame.keeps_promises(self, rig: Rig, survey: Survey, plan: Plan, slo
 }
 
 spec fn are_flashes_charged(rig: Rig, survey: Survey, plan: Plan, slot: Slot) -> Bool {
-  plan.firings.size == rig.flashes.size and every i, planned in plan.firings {
-    if planned is some(firing) and slot.fires(survey, plan, i) {
+  plan.duties.size == rig.flashes.size and every i, duty in plan.duties {
+    if duty is :used(firing) and slot.fires(survey, plan, i) {
       slot.instant + firing.trigger >= rig.true_charged_at()[i]
     }
   }
@@ -62,7 +62,7 @@ pub spec fn is_in_step(rig: Rig, survey: Survey, plan: Plan, earlier: [Slot]) ->
     and every i, flash in survey.flashes {
       charged_at = rig.true_charged_at()[i]
       if schedule.last_firing(survey, plan, earlier, i) is some(before)
-          and plan.firings[i] is some(firing) {
+          and plan.duties[i] is :used(firing) {
         lit = charged_at - flash.recharge - flash.duration
         flash.delay.least <= lit - (before + firing.trigger) <= flash.delay.most
           and charged_at >= flash.charged_at
@@ -87,7 +87,7 @@ pub spec fn could_shoot(rig: Rig, survey: Survey, plan: Plan, instant: Int, marg
     if plan.can_use(used) {
       any i, charged_at in rig.true_charged_at() {
         survey.flash_of(i) == survey.flash_of(used)
-          and plan.firings.get(i) is some(some(firing))
+          and plan.duties.get(i) is some(:used(firing))
           and instant + firing.trigger >= max(charged_at + margin, survey.ended)
       }
     }
@@ -102,7 +102,7 @@ pub spec fn could_shoot(rig: Rig, survey: Survey, plan: Plan, instant: Int, marg
 // Whether no device that the plan triggers has a delay that's in doubt by more than this.
 spec fn is_exact_within(survey: Survey, plan: Plan, doubt: Int) -> Bool {
   every i, flash in survey.flashes {
-    if plan.firings[i] is not none { flash.delay.most - flash.delay.least <= doubt }
+    if plan.duties[i] is :used(_) { flash.delay.most - flash.delay.least <= doubt }
   }
     and every i, camera in survey.cameras {
       if plan.roles[i] is :kept(_) { camera.bottom.most - camera.bottom.least <= doubt }
@@ -149,10 +149,10 @@ pub proof fn a_jump_waits_only_for_doubt(
 fn fire_flashes(edit rig: Rig, survey: ProofOnly<Survey>, plan: Plan, slot: Slot) -> List<Span?> {
   proved require survey.is_true_of(rig.flashes, rig.cameras) and survey.names_only_flashes()
   proved require slot.is_valid_for(survey, plan) and are_flashes_charged(rig, survey, plan, slot)
-  claim result.size == plan.firings.size
+  claim result.size == plan.duties.size
   claim every i, flash in rig.flashes {
     if slot.fires(survey, plan, i) {
-      plan.firings[i] is some(firing)
+      plan.duties[i] is :used(firing)
         and result[survey.flash_of(i)] is some(light)
         and flash.can_give(light, slot.instant + firing.trigger)
         and rig.true_charged_at()[i] == light.end + flash.recharge
@@ -161,12 +161,12 @@ fn fire_flashes(edit rig: Rig, survey: ProofOnly<Survey>, plan: Plan, slot: Slot
     }
   }
 
-  var lights: List<Span?> = List.filled(plan.firings.size, none)
+  var lights: List<Span?> = List.filled(plan.duties.size, none)
   for at, spare in slot.spares {
     invariant lights.size == rig.flashes.size
     invariant every j in 0..at {
       done = slot.spares[j]
-      plan.firings[done] is some(planned)
+      plan.duties[done] is :used(planned)
         and lights[survey.flash_of(done)] is some(light)
         and rig.flashes[done].can_give(light, slot.instant + planned.trigger)
         and rig.true_charged_at()[done] == light.end + rig.flashes[done].recharge
@@ -179,14 +179,14 @@ fn fire_flashes(edit rig: Rig, survey: ProofOnly<Survey>, plan: Plan, slot: Slot
     }
 
     flash = rig.flashes[spare].spare_for else panic("only a spare stands in for a flash")
-    firing = plan.firings[spare] else panic("a spare that fires has a trigger")
+    :used(firing) = plan.duties[spare] else panic("a spare that fires has a trigger")
     lights[flash] = rig.fire(spare, slot.instant + firing.trigger)
   }
 
-  for i, planned in plan.firings {
+  for i, duty in plan.duties {
     invariant every j, flash in rig.flashes {
       if slot.fires(survey, plan, j) and (j < i or flash.spare_for is not none) {
-        plan.firings[j] is some(firing)
+        plan.duties[j] is :used(firing)
           and lights[survey.flash_of(j)] is some(light)
           and flash.can_give(light, slot.instant + firing.trigger)
           and rig.true_charged_at()[j] == light.end + flash.recharge
@@ -195,7 +195,7 @@ fn fire_flashes(edit rig: Rig, survey: ProofOnly<Survey>, plan: Plan, slot: Slot
       }
     }
 
-    if planned is some(firing) and rig.flashes[i].spare_for is none and lights[i] is none {
+    if duty is :used(firing) and rig.flashes[i].spare_for is none and lights[i] is none {
       lights[i] = rig.fire(i, slot.instant + firing.trigger)
     }
   }

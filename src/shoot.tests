@@ -25,7 +25,7 @@ fn check_session(flashes: [Flash], cameras: [Camera], tests: Int, seed: Int) -> 
       expect lit_by == cue.flash
       fired = slot.spares.first_where(spare => flashes[spare].spare_for == lit_by) else cue.flash
       expect frame.light.length() == flashes[fired].duration
-      firing = triggers.firings[fired] else panic("its flash fired")
+      :used(firing) = triggers.duties[fired] else panic("its flash fired")
       expect around(slot.instant, firing.light).covers(frame.light)
       for row in 0..7 {
         expect frame.sweep.row_span(row, 7).covers(around(slot.instant, firing.open))

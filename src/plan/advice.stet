@@ -53,15 +53,15 @@ fn may_more_tests_keep(camera: CameraTiming, flash: FlashTiming) -> Bool {
 
 // For each flash, the first spare that an advised exposure would cost it. That exposure has no
 // margin, so it narrows the flash's `open` to just its own light, whichever camera it's for.
-fn first_lost_spares(survey: Survey, firings: [Firing?]) -> List<Size?> {
+fn first_lost_spares(survey: Survey, duties: [Duty]) -> List<Size?> {
   claim result.size == survey.flashes.size
-  claim every flash, found in result { is_first_lost_spare(found, flash, survey.flashes, firings) }
+  claim every flash, found in result { is_first_lost_spare(found, flash, survey.flashes, duties) }
 
   var first: List<Size?> = List.filled(survey.flashes.size, none)
   for i, spare in survey.flashes {
     flash = spare.spare_for else continue
-    light = firings[flash]?.light else continue
-    if first[flash] is none and firings[i] is not none and spare_firing(spare, light) is none {
+    :used(usual) = duties[flash] else continue
+    if first[flash] is none and duties[i] is :used(_) and spare_firing(spare, usual.light) is none {
       first[flash] = i
     }
   }
@@ -135,16 +135,11 @@ pub spec fn Advice.is_true_of(
 
 // Whether this spare of the flash has a trigger, but would lose it if the rows were only open for
 // the flash's own light.
-pub spec fn is_lost_spare(
-  spare: Int,
-  flash: Int,
-  flashes: [FlashTiming],
-  firings: [Firing?],
-) -> Bool {
+pub spec fn is_lost_spare(spare: Int, flash: Int, flashes: [FlashTiming], duties: [Duty]) -> Bool {
   flashes.get(spare) is some(timing)
     and timing.spare_for == flash
-    and firings.get(spare) is some(some(_))
-    and firings.get(flash) is some(some(usual))
+    and duties.get(spare) is some(:used(_))
+    and duties.get(flash) is some(:used(usual))
     and every trigger: Int { not spare_fits(timing, trigger, usual.light) }
 }
 
@@ -153,8 +148,8 @@ pub spec fn is_first_lost_spare(
   found: Size?,
   flash: Int,
   flashes: [FlashTiming],
-  firings: [Firing?],
+  duties: [Duty],
 ) -> Bool {
-  (if found is some(spare) { is_lost_spare(spare, flash, flashes, firings) })
-    and every i in 0..(found else flashes.size) { not is_lost_spare(i, flash, flashes, firings) }
+  (if found is some(spare) { is_lost_spare(spare, flash, flashes, duties) })
+    and every i in 0..(found else flashes.size) { not is_lost_spare(i, flash, flashes, duties) }
 }

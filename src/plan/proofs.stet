@@ -103,10 +103,10 @@ pub proof fn the_advice_foretells_a_lost_spare(
     prove every i, role in plan.roles { i == index or role.is_like(new_plan.roles[i]) }
 
     // The flash that gains the camera is left with no time to spare, and the others are as before.
-    prove new_plan.firings[narrowed] is some(tight) and tight.open == tight.light
-    prove every flash, planned in plan.firings {
-      if planned is some(usual) and survey.flashes[flash].spare_for is none {
-        new_plan.firings[flash] is some(firing)
+    prove new_plan.duties[narrowed] is :used(tight) and tight.open == tight.light
+    prove every flash, duty in plan.duties {
+      if duty is :used(usual) and survey.flashes[flash].spare_for is none {
+        new_plan.duties[flash] is :used(firing)
           and firing.open == if flash == narrowed { usual.light } else { usual.open }
       }
     }
@@ -122,7 +122,8 @@ pub proof fn a_fallback_costs_no_camera(survey: Survey, plain: Survey, index: Si
   claim if make(survey) returns plan and make(plain) returns plain_plan {
     if plain_plan.roles[index] is :kept(cue) {
       plan.roles[index] == :kept(cue)
-        and plan.firings[cue.flash]?.trigger == plain_plan.firings[cue.flash]?.trigger
+        and plan.duties[cue.flash].firing()?.trigger
+          == plain_plan.duties[cue.flash].firing()?.trigger
     }
   }
 

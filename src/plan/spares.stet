@@ -2,7 +2,7 @@
 part of plan
 
 // Why a spare can't be used. The rows of `camera` are surely all open for `has`.
-pub type SpareReason = unsteady | short_window(camera: Size, has: Int, needs: Int)
+pub type SpareReason = unsteady_flash | short_window(camera: Size, has: Int, needs: Int)
 
 // The nearest trigger to a flash's own at which the spare fits.
 fn spare_firing(spare: FlashTiming, open: Span) -> Firing? {
@@ -54,7 +54,7 @@ fn tightest_cameras(survey: Survey, cues: [Cue?]) -> List<Size?> {
 }
 
 fn spare_reason(spare: FlashTiming, cameras: [CameraTiming], tightest: Size) -> SpareReason {
-  if is_too_unsteady(spare) { return :unsteady }
+  if is_too_unsteady(spare) { return :unsteady_flash }
   has = sure_window(cameras[tightest], 0).length()
   :short_window(tightest, has, possible_light(spare, 0).length())
 }
@@ -98,7 +98,7 @@ pub spec fn SpareReason.is_true_of(
   cues: [Cue?],
 ) -> Bool {
   match self {
-    :unsteady => not is_steady(spare)
+    :unsteady_flash => not is_steady(spare)
     :short_window(camera, has, needs) => is_steady(spare)
       and spare.spare_for is some(flash)
       and is_tightest(cameras, cues, flash, camera)
