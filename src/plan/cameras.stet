@@ -44,8 +44,31 @@ fn cue_of(camera: CameraTiming, flashes: [FlashTiming]) -> Cue? {
 
 // Gives a firing to each flash that has a kept camera.
 fn flash_firings(survey: Survey, cues: [Cue?]) -> List<Firing?> {
+  claim result.size == survey.flashes.size
+  claim every i in 0..survey.cameras.size {
+    if cues.get(i) is some(some(cue)) { result[cue.flash] is not none }
+  }
+
+  claim every flash, found in result {
+    if found is some(firing) {
+      firing.is_centered_for(survey.flashes[flash])
+        and is_shared_window(firing.open, survey.cameras, cues, flash)
+    }
+  }
+
   var firings: List<Firing?> = List.filled(survey.flashes.size, none)
   for i, camera in survey.cameras {
+    invariant every j in 0..i {
+      if cues.get(j) is some(some(done)) { firings.get(done.flash) is some(some(_)) }
+    }
+
+    invariant every j, found in firings {
+      if found is some(firing) {
+        firing.is_centered_for(survey.flashes[j])
+          and is_shared_window(firing.open, survey.cameras[..i], cues, j)
+      }
+    }
+
     cue = cues[i] else continue
     flash = survey.flashes[cue.flash]
     trigger = flash_trigger(flash)
@@ -86,4 +109,37 @@ pub spec fn is_centered_on(camera: CameraTiming, trigger: Int, flash: FlashTimin
   tail =
     first_closing(camera, trigger) - (centered_trigger(flash) + flash.delay.most + flash.duration)
   0 <= tail - lead <= 1
+}
+
+// Whether this is the flash's firing at its centered trigger.
+pub spec fn Firing.is_centered_for(self, flash: FlashTiming) -> Bool {
+  @trigger == centered_trigger(flash)
+    and @light.start == @trigger + flash.delay.least
+    and @light.end == @trigger + flash.delay.most + flash.duration
+}
+
+// Whether `open` is just the time for which all the rows of the flash's cameras are sure to be
+// open.
+pub spec fn is_shared_window(
+  open: Span,
+  cameras: [CameraTiming],
+  cues: [Cue?],
+  flash: Int,
+) -> Bool {
+  every i, camera in cameras {
+    if cues.get(i) is some(some(cue)) and cue.flash == flash {
+      last_opening(camera, cue.trigger) <= open.start
+        and open.end <= first_closing(camera, cue.trigger)
+    }
+  }
+    and any i, camera in cameras {
+      cues.get(i) is some(some(cue))
+        and cue.flash == flash
+        and open.start == last_opening(camera, cue.trigger)
+    }
+    and any i, camera in cameras {
+      cues.get(i) is some(some(cue))
+        and cue.flash == flash
+        and open.end == first_closing(camera, cue.trigger)
+    }
 }
