@@ -3,7 +3,7 @@ import unicode
 import ./booth { Jump }
 import ./hardware { Rig }
 import ./measure { Bounds, Survey }
-import ./plan { Advice, Firing, Move, Plan, Reason, SpareReason }
+import ./plan { Advice, Duty, Firing, Move, Plan, Reason, Role, SpareReason }
 import ./schedule { Slot }
 import ./shoot { Frame }
 import ./units { degrees, milliseconds, seconds }
@@ -28,12 +28,75 @@ pub fn measurements(rig: Rig, survey: Survey, tests: Int) -> Text {
     + unicode.format_table(cameras, [:left, :right, :right, :right])
 }
 
+pub fn triggers(rig: Rig, plan: Plan) -> Text {
+  notes = camera_notes(rig, plan.roles) + spare_notes(rig, plan.duties)
+  "\nTriggers in ms, counted from the instant\n\n"
+    + flash_table(rig, plan.duties)
+    + "\n"
+    + frame_table(rig, plan.roles)
+    + if notes.is_empty() { "" } else { "\n{notes}" }
+}
+
+fn flash_table(rig: Rig, duties: [Duty]) -> Text {
+  var rows: List<List<Text>> = [["flash", "trigger", "light falls in", "all rows open"]]
+  for i, flash in rig.flashes {
+    match duties[i] {
+      :used(Firing { trigger, light, open }) => rows.push([
+        flash.name,
+        milliseconds(trigger),
+        range(light.start, light.end),
+        range(open.start, open.end),
+      ])
+      :left_out(_) | :unused => rows.push([flash.name, "unused"])
+    }
+  }
+
+  unicode.format_table(rows, [:left, :right, :right, :right])
+}
+
+fn frame_table(rig: Rig, roles: [Role]) -> Text {
+  var rows: List<List<Text>> = [["frame", "camera", "flash", "trigger"]]
+  for i, camera in rig.cameras {
+    :kept(cue) = roles[i] else continue
+    rows.push(["{rows.size}", camera.name, rig.flashes[cue.flash].name, milliseconds(cue.trigger)])
+  }
+
+  unicode.format_table(rows, [:right, :left, :left, :right])
+}
+
+// Names each camera that's moved or left out, in order around the ring.
+fn camera_notes(rig: Rig, roles: [Role]) -> Text {
+  var notes = ""
+  for i, camera in rig.cameras {
+    own_flash = rig.flashes[camera.flash].name
+    match roles[i] {
+      :kept(cue) => if cue.moved_for is some(reason) {
+        fallback = rig.flashes[cue.flash].name
+        notes.add("Moved {camera.name} to flash {fallback}: {explanation(reason, own_flash)}\n")
+      }
+      :left_out(reason, advice) => {
+        notes.add("Left out {camera.name}: {explanation(reason, own_flash)}\n")
+        notes.add(advice_lines(advice, rig, own_flash))
+      }
+    }
+  }
+
+  notes
+}
+
 fn explanation(reason: Reason, flash_name: Str) -> Text {
   match reason {
     :unsteady_flash => "flash {flash_name} is too unsteady to be sure of the instant"
     :short_window(has, needs) => "its rows are surely all open for {milliseconds(has)} ms, "
       + "and flash {flash_name} needs {milliseconds(needs)} ms"
   }
+}
+
+fn advice_lines(advice: Advice, rig: Rig, own_flash: Str) -> Text {
+  var lines = "  {suggestion(advice)}\n"
+  if advice.move is some(move) { lines.add("  {move_warning(move, rig, own_flash)}\n") }
+  if advice.lost_spare is some(spare) { lines.add("  {lost_spare_warning(spare, rig)}\n") }
+  lines
 }
 
 fn suggestion(advice: Advice) -> Text {
@@ -53,61 +116,27 @@ fn move_warning(move: Move, rig: Rig, own_flash: Str) -> Text {
   "{warning}. It would stay with flash {own_flash} at exposure={milliseconds(exposure)}ms"
 }
 
+fn lost_spare_warning(spare: Size, rig: Rig) -> Text {
+  "That would leave out spare {rig.flashes[spare].name}"
+}
+
+// Names each spare that's left out, in the file's order.
+fn spare_notes(rig: Rig, duties: [Duty]) -> Text {
+  var notes = ""
+  for i, spare in rig.flashes {
+    :left_out(reason) = duties[i] else continue
+    notes.add("Left out spare {spare.name}: {spare_explanation(reason, rig)}\n")
+  }
+
+  notes
+}
+
 fn spare_explanation(reason: SpareReason, rig: Rig) -> Text {
   match reason {
     :unsteady_flash => "it's too unsteady to be sure of the instant"
     :short_window(camera, has, needs) => "it needs {milliseconds(needs)} ms, and the rows of "
       + "camera {rig.cameras[camera].name} are surely all open for {milliseconds(has)} ms"
   }
-}
-
-pub fn triggers(rig: Rig, plan: Plan) -> Text {
-  var flashes: List<List<Text>> = [["flash", "trigger", "light falls in", "all rows open"]]
-  for i, flash in rig.flashes {
-    if plan.duties[i] is :used(Firing { trigger, light, open }) {
-      flashes.push([
-        flash.name,
-        milliseconds(trigger),
-        range(light.start, light.end),
-        range(open.start, open.end),
-      ])
-    } else {
-      flashes.push([flash.name, "unused"])
-    }
-  }
-
-  var cameras: List<List<Text>> = [["frame", "camera", "flash", "trigger"]], notes = ""
-  for i, camera in rig.cameras {
-    own_flash = rig.flashes[camera.flash].name
-    match plan.roles[i] {
-      :kept(cue) => {
-        lit_by = rig.flashes[cue.flash].name
-        cameras.push(["{cameras.size}", camera.name, lit_by, milliseconds(cue.trigger)])
-        if cue.moved_for is some(reason) {
-          notes.add("Moved {camera.name} to flash {lit_by}: {explanation(reason, own_flash)}\n")
-        }
-      }
-      :left_out(reason, advice) => {
-        notes.add("Left out {camera.name}: {explanation(reason, own_flash)}\n")
-        notes.add("  {suggestion(advice)}\n")
-        if advice.move is some(move) { notes.add("  {move_warning(move, rig, own_flash)}\n") }
-        if advice.lost_spare is some(spare) {
-          notes.add("  That would leave out spare {rig.flashes[spare].name}\n")
-        }
-      }
-    }
-  }
-
-  for i, spare in rig.flashes {
-    :left_out(reason) = plan.duties[i] else continue
-    notes.add("Left out spare {spare.name}: {spare_explanation(reason, rig)}\n")
-  }
-
-  "\nTriggers in ms, counted from the instant\n\n"
-    + unicode.format_table(flashes, [:left, :right, :right, :right])
-    + "\n"
-    + unicode.format_table(cameras, [:right, :left, :left, :right])
-    + if notes.is_empty() { "" } else { "\n{notes}" }
 }
 
 fn spare_names(rig: Rig, spares: [Size]) -> Text {

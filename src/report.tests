@@ -59,14 +59,14 @@ test "each device has its own measurements" {
 }
 
 test "each camera is listed with its own flash, whether it gives a frame or is left out" {
-  duties: List<plan.Duty> = [
+  duties: List<Duty> = [
     :unused,
     :used(Firing { trigger: -11, light: span(-12, 13), open: span(-14, 15) }),
     :used(Firing { trigger: -21, light: span(-22, 23), open: span(-24, 25) }),
     :unused,
   ]
 
-  roles: List<plan.Role> = [
+  roles: List<Role> = [
     :kept(Cue { flash: 2, trigger: -31 }),
     :left_out(:unsteady_flash, Advice { may_more_tests_keep: true, exposure: none }),
     :kept(Cue { flash: 1, trigger: -32 }),
@@ -105,9 +105,9 @@ fn rig_with_spares() -> Rig {
 }
 
 test "spares that are left out follow the cameras, in the file's order" {
-  var roles = List.filled(5, plan.Role.kept(Cue { flash: 2, trigger: -31 }))
+  var roles = List.filled(5, Role.kept(Cue { flash: 2, trigger: -31 }))
   roles[1] = :left_out(:unsteady_flash, Advice { may_more_tests_keep: true, exposure: none })
-  var duties = List.filled(6, plan.Duty.unused)
+  var duties = List.filled(6, Duty.unused)
   duties[4] = :left_out(:short_window(3, 54, 55))
   duties[5] = :left_out(:unsteady_flash)
   text = triggers(rig_with_spares(), Plan { duties, roles })
