@@ -41,8 +41,13 @@ fn read_booth(file: cli.File) -> booth.Booth {
   }
 }
 
-fn print_section(text: Str) {
+fn print(text: Str) {
   io.with_stdout(add => add(text)) catch e { fail Failure.write_failed("output was lost: {e}") }
+}
+
+// Begins another section of the report with this text, unless there's nothing to say.
+fn print_section(text: Str) {
+  if not text.is_empty() { print("\n{text}") }
 }
 
 // Each file appears whole or not at all.
@@ -71,7 +76,7 @@ fn run(options: Options) {
   setup = read_booth(options.booth)
   var rig = Rig(setup.flashes, setup.cameras, options.seed)
   survey = measure.survey(edit rig, options.tests)
-  print_section(report.measurements(rig, survey, options.tests))
+  print(report.measurements(rig, survey, options.tests))
 
   triggers = plan.make(survey)
   print_section(report.triggers(rig, triggers))
@@ -94,7 +99,9 @@ fn run(options: Options) {
       saved_stems.add(stem)
     }
 
-    print_section(report.shot(guest + 1, jump, frames))
+    // The shots are one section, which gets each line once that jump's pictures are saved.
+    line = report.shot(jump, frames)
+    if guest == 0 { print_section(line) } else { print(line) }
   }
 
   if options.out is some(folder) and not saved_stems.is_empty() {

@@ -1,4 +1,5 @@
-// The text that the command prints, a section at a time.
+// The text that the command prints, a section at a time. The caller puts the blank lines between
+// the sections.
 import unicode
 import ./booth { Jump }
 import ./hardware { Rig }
@@ -30,7 +31,7 @@ pub fn measurements(rig: Rig, survey: Survey, tests: Int) -> Text {
 
 pub fn triggers(rig: Rig, plan: Plan) -> Text {
   notes = camera_notes(rig, plan.roles) + spare_notes(rig, plan.duties)
-  "\nTriggers in ms, counted from the instant\n\n"
+  "Triggers in ms, counted from the instant\n\n"
     + flash_table(rig, plan.duties)
     + "\n"
     + frame_table(rig, plan.roles)
@@ -169,17 +170,15 @@ pub fn timetable(rig: Rig, survey: Survey, jumps: [Jump], slots: [Slot]) -> Text
     rows.push(row)
   }
 
-  "\nJumps in s, counted from the end of the tests\n\n"
+  "Jumps in s, counted from the end of the tests\n\n"
     + unicode.format_table(rows, [:right, :left, :right, :right])
 }
 
-pub fn shot(number: Int, jump: Jump, frames: [Frame]) -> Text {
+pub fn shot(jump: Jump, frames: [Frame]) -> Text {
   spread = shoot.spread(frames) else panic("nothing is shot unless a camera fits")
-  gap = if number == 1 { "\n" } else { "" }
-  "{gap}Shot {jump.name}: {frames.size.with_noun("frame", "frames")}, {milliseconds(spread)} ms apart at most\n"
+  "Shot {jump.name}: {frames.size.with_noun("frame", "frames")}, {milliseconds(spread)} ms apart at most\n"
 }
 
 pub fn old_pictures(names: [Text]) -> Text {
-  if names.is_empty() { return "" }
-  "\n" + names.map(name => "Not from this run: {name}\n").join("")
+  names.map(name => "Not from this run: {name}\n").join("")
 }

@@ -75,7 +75,6 @@ test "each camera is listed with its own flash, whether it gives a frame or is l
   ]
 
   expect triggers(rig(), Plan { duties, roles }) == """
-
     Triggers in ms, counted from the instant
 
     flash  trigger   light falls in    all rows open
@@ -131,7 +130,6 @@ test "a jump that waits names the very device that it waits for" {
   ]
 
   expect timetable(rig(), survey(), jumps, slots) == """
-
     Jumps in s, counted from the end of the tests
 
     jump  name       due    caught  waits for
@@ -152,7 +150,6 @@ test "a booth with spares lists those that fire, and a jump can wait for one" {
   ]
 
   expect timetable(rig_with_spares(), survey(), jumps, slots) == """
-
     Jumps in s, counted from the end of the tests
 
     jump  name       due    caught  spares        waits for
@@ -171,6 +168,6 @@ test "a shot says how far apart its frames were" {
   sweep = Sweep { top_opens: 0, readout: 0, exposure: 1 }
   frames = [span(-400, 400), span(-20, 104)].map(light => Frame { camera: 0, sweep, light })
   jump = Jump { name: "ann", due: 0 }
-  expect shot(1, jump, frames) == "\nShot ann: 2 frames, 0.042 ms apart at most\n"
-  expect shot(2, jump, frames[1..]) == "Shot ann: 1 frame, 0.000 ms apart at most\n"
+  expect shot(jump, frames) == "Shot ann: 2 frames, 0.042 ms apart at most\n"
+  expect shot(jump, frames[1..]) == "Shot ann: 1 frame, 0.000 ms apart at most\n"
 }

@@ -87,17 +87,21 @@ pub fn session(text: Str, tests: measure.TestCount, seed: Int) -> Session {
   survey = measure.survey(edit rig, tests)
   triggers = plan.make(survey)
   slots = schedule.make(survey, triggers, setup.jumps.map(jump => jump.due))
-  var printed = report.measurements(rig, survey, tests)
-    + report.triggers(rig, triggers)
-    + report.timetable(rig, survey, setup.jumps, slots)
-  var takes = List<Take>()
+  var shots = "", takes = List<Take>()
   for guest, slot in slots {
     frames = shoot.jump(edit rig, proof_only(survey), triggers, slot)
-    printed.add(report.shot(guest + 1, setup.jumps[guest], frames))
+    shots.add(report.shot(setup.jumps[guest], frames))
     takes.push(Take { guest, instant: slot.instant, frames })
   }
 
-  Session { report: printed, cameras: setup.cameras, takes }
+  sections = [
+    report.measurements(rig, survey, tests),
+    report.triggers(rig, triggers),
+    report.timetable(rig, survey, setup.jumps, slots),
+    shots,
+  ]
+
+  Session { report: sections.join("\n"), cameras: setup.cameras, takes }
 }
 
 // The name, flash and trigger of each camera that gives a frame.
