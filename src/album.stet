@@ -14,12 +14,23 @@ fn Take.view(self, index: Int, cameras: [Camera], format: Format) -> View {
   View(frame, cameras[frame.camera].angle, @guest, @instant, format)
 }
 
-// If a file's name looks like a picture's, as 1-bride-orbit.gif does, returns its stem, 1-bride.
-pub fn stem_of(file_name: Str) -> Str? {
-  stem = try (file_name.strip_suffix("-orbit.gif") else file_name.strip_suffix("-sheet.gif"))
-  (number, name) = stem.cut('-')
-  is_number = not number.is_empty() and number.bytes.all(byte => byte.is_digit())
-  if is_number and booth.is_name(try name) { some(stem) } else { none }
+pub table Picture | ending: Str {
+  orbit           | "-orbit.gif"
+  sheet           | "-sheet.gif"
+}
+
+// Such as 1-bride-orbit.gif, for the first jump in the timetable.
+pub fn Picture.file_name(self, guest: Size, jump_name: Str) -> Text {
+  "{guest + 1}-{jump_name}{@ending}"
+}
+
+// Whether a file's name has the form that `file_name` gives, with any digits for the number.
+pub fn is_picture_name(file_name: Str) -> Bool {
+  Picture.all.any(picture => {
+    stem = file_name.strip_suffix(picture.ending) else return false
+    (number, some(name)) = stem.cut('-') else return false
+    not number.is_empty() and number.bytes.all(byte => byte.is_digit()) and booth.is_name(name)
+  })
 }
 
 // In hundredths of a second. Browsers slow down any picture that's held for less than 2.

@@ -111,12 +111,16 @@ test "a picture's name is digits, a dash, a jump's name, and one of two endings"
     ("-orbit", false),
   )
 
-  stem = "{number}-{name}"
-  expect stem_of("{stem}{ending}")
-    == if is_number and is_name and is_ending { some(stem[..]) } else { none }
+  expect is_picture_name("{number}-{name}{ending}") == (is_number and is_name and is_ending)
 }
 
-expect stem_of(each("1-orbit.gif", "-orbit.gif", "")) is none
+expect not is_picture_name(each("1-orbit.gif", "-orbit.gif", ""))
+expect Picture.orbit.file_name(0, "bride") == "1-bride-orbit.gif"
+expect Picture.sheet.file_name(9, "best-man") == "10-best-man-sheet.gif"
+
+test "every name that's given to a picture is known as one" (picture: Picture, guest: Size) {
+  expect is_picture_name(picture.file_name(guest, each("a", "-", "2-Best_man-orbit")))
+}
 
 // One frame has 480 KB of pixels, and the sheet six times that.
 test "both pictures are made in less memory than one frame takes" {
@@ -136,8 +140,6 @@ test "both pictures are made in less memory than one frame takes" {
 fn memory_left() -> Int {
   runtime.read(:memory_left) else panic("the task has a limit")
 }
-
-type Picture = orbit | sheet
 
 // The most memory that's held whenever a piece of the file is passed on.
 fn memory_held(picture: Picture, frame_count: Size, format: Format) -> Int {

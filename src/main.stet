@@ -5,7 +5,7 @@
 import cli
 import io
 import system
-import ./album { Take }
+import ./album { Picture, Take }
 import ./booth
 import ./hardware { Camera, Rig, Side }
 import ./measure
@@ -50,26 +50,33 @@ fn print_section(text: Str) {
   if not text.is_empty() { print("\n{text}") }
 }
 
-// Each file appears whole or not at all.
-fn save_pictures(folder: Path, stem: Str, shot: Take, cameras: [Camera], format: Format) {
+// Returns the files' names. Each file appears whole or not at all.
+fn save_pictures(
+  folder: Path,
+  jump_name: Str,
+  shot: Take,
+  cameras: [Camera],
+  format: Format,
+) -> List<Text> {
   layout = album.sheet_layout(shot.frames.size, format)
     else fail Failure.bad_input("a sheet of these frames would be over 65,535 pixels on a side")
+  orbit = Picture.orbit.file_name(shot.guest, jump_name)
+  sheet = Picture.sheet.file_name(shot.guest, jump_name)
   {
     io.make_folders(folder)
-    io.save_with("{folder}/{stem}-orbit.gif", add => album.write_orbit(shot, cameras, format, add))
-    io.save_with(
-      "{folder}/{stem}-sheet.gif",
-      add => album.write_sheet(shot, cameras, format, layout, add),
-    )
+    io.save_with("{folder}/{orbit}", add => album.write_orbit(shot, cameras, format, add))
+    io.save_with("{folder}/{sheet}", add => album.write_sheet(shot, cameras, format, layout, add))
   } catch e {
     fail Failure.write_failed("{e}")
   }
+
+  [orbit, sheet]
 }
 
 // Returns the names in byte order, or none of them if the folder can't be listed.
-fn old_pictures(folder: Path, saved_stems: Set<Text>) -> List<Text> {
+fn list_old_pictures(folder: Path, saved: Set<Text>) -> List<Text> {
   names = io.list_names(folder) catch _ { return [] }
-  names.filter(name => album.stem_of(name) is some(stem) and not saved_stems.has(stem))
+  names.filter(name => album.is_picture_name(name) and not saved.has(name))
 }
 
 fn run(options: Options) {
@@ -86,7 +93,7 @@ fn run(options: Options) {
   print_section(report.timetable(rig, survey, setup.jumps, slots))
 
   format = Format { width: options.width, height: options.height }
-  var saved_stems = Set<Text>()
+  var saved = Set<Text>()
   for guest, jump in setup.jumps {
     invariant shoot.is_in_step(rig, survey, triggers, slots[..guest])
 
@@ -94,9 +101,7 @@ fn run(options: Options) {
     frames = shoot.jump(edit rig, proof_only(survey), triggers, slot)
     if options.out is some(folder) {
       shot = Take { guest, instant: slot.instant, frames }
-      stem = "{guest + 1}-{jump.name}"
-      save_pictures(folder.path(), stem, shot, rig.cameras, format)
-      saved_stems.add(stem)
+      saved.extend(save_pictures(folder.path(), jump.name, shot, rig.cameras, format))
     }
 
     // The shots are one section, which gets each line once that jump's pictures are saved.
@@ -104,8 +109,8 @@ fn run(options: Options) {
     if guest == 0 { print_section(line) } else { print(line) }
   }
 
-  if options.out is some(folder) and not saved_stems.is_empty() {
-    print_section(report.old_pictures(old_pictures(folder.path(), saved_stems)))
+  if options.out is some(folder) and not saved.is_empty() {
+    print_section(report.not_from_this_run(list_old_pictures(folder.path(), saved)))
   }
 }
 

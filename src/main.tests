@@ -5,7 +5,7 @@ import system { FakeDisk }
 test "a folder that can't be listed has no old pictures to name"
     with Fs, Disk, FileInfo, FileControl = FakeDisk.new() {
   Fs.files["a/3-cy-orbit.gif"] = []
-  expect old_pictures("a", Set()) == ["3-cy-orbit.gif"]
+  expect list_old_pictures("a", Set()) == ["3-cy-orbit.gif"]
   Fs.denied = ["a"]
-  expect old_pictures("a", Set()).is_empty()
+  expect list_old_pictures("a", Set()).is_empty()
 }

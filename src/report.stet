@@ -179,6 +179,6 @@ pub fn shot(jump: Jump, frames: [Frame]) -> Text {
   "Shot {jump.name}: {frames.size.with_noun("frame", "frames")}, {milliseconds(spread)} ms apart at most\n"
 }
 
-pub fn old_pictures(names: [Text]) -> Text {
+pub fn not_from_this_run(names: [Text]) -> Text {
   names.map(name => "Not from this run: {name}\n").join("")
 }
