@@ -62,8 +62,7 @@ pub spec fn is_camera_of(line: [u8], camera: Camera, flashes: [Flash]) -> Bool {
     }
 }
 
-// Whether each spare is for an earlier flash, and neither a spare nor a camera names a spare. A
-// camera's fallback isn't its own flash.
+// Whether each spare is for an earlier flash, and neither a spare nor a camera names a spare.
 pub spec fn Booth.names_only_flashes(self) -> Bool {
   every i, spare in @flashes {
     if spare.spare_for is some(flash) { flash < i and @flashes[flash].spare_for is none }
@@ -72,9 +71,14 @@ pub spec fn Booth.names_only_flashes(self) -> Bool {
       camera.flash < @flashes.size
         and @flashes[camera.flash].spare_for is none
         and if camera.fallback is some(other) {
-          other < @flashes.size and @flashes[other].spare_for is none and other != camera.flash
+          other < @flashes.size and @flashes[other].spare_for is none
         }
     }
+}
+
+// Whether no camera has its own flash for a fallback.
+pub spec fn Booth.falls_back_on_other_flashes(self) -> Bool {
+  every camera in @cameras { camera.fallback != camera.flash }
 }
 
 // A line's settings, which are removed as they're read, so that any left over are unknown.
@@ -191,7 +195,10 @@ fn read_jump(name: Str, edit settings: Settings) -> Jump {
 
 // Returns everything in the file's order.
 fn read_lines(lines: [Str]) -> Booth fails Mistake {
-  claim if succeeds { result.names_only_flashes() }
+  claim if succeeds {
+    result.names_only_flashes() and result.falls_back_on_other_flashes()
+  }
+
   claim if succeeds {
     listed = lines.filter(line => is_camera_line(line))
     result.cameras.size == listed.size
@@ -256,7 +263,10 @@ fn read_lines(lines: [Str]) -> Booth fails Mistake {
 }
 
 pub fn parse(text: Str) -> Booth fails Mistake {
-  claim if succeeds { result.names_only_flashes() }
+  claim if succeeds {
+    result.names_only_flashes() and result.falls_back_on_other_flashes()
+  }
+
   claim if succeeds {
     every i in 1..result.cameras.size { result.cameras[i - 1].angle <= result.cameras[i].angle }
   }
