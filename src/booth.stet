@@ -193,10 +193,81 @@ fn read_jump(name: Str, edit settings: Settings) -> Jump {
   Jump { name, due }
 }
 
+// What a line says, before its kind and its settings are checked.
+type Entry { kind: Str, name: Str, settings: Settings }
+
+fn refuse_stray_cr(line_number: Int, line: Str) {
+  claim if succeeds { looks_like_one_line(line) }
+
+  if line.trim_end_chars("\r").has('\r') {
+    message = "a CR can only be at the end of a line, and lines have to end with LF"
+    fail Mistake { line_number, message }
+  }
+}
+
+// Returns none if the line is blank, apart from any comment.
+fn Entry.parse(line_number: Int, line: Str) -> Entry? {
+  words = line.cut('#').0.words().list()
+  if words.is_empty() { return none }
+  if words.size < 2 or not is_name(words[1]) {
+    fail Mistake { line_number, message: "the second word has to be a name, of A-Z a-z 0-9 - _" }
+  }
+
+  Entry { kind: words[0], name: words[1], settings: Settings.parse(line_number, words[2..]) }
+}
+
+// The booth so far, and the names that are taken. Flashes and spares share `flash_indexes`.
+type Draft { booth: Booth, flash_indexes: Map<Text, Size>, camera_names: Set<Text> }
+
+fn Draft.add(edit self, take entry: Entry) {
+  var settings = take entry.settings
+  match entry.kind {
+    "flash" => @add_flash(entry.name, edit settings)
+    "spare" => @add_spare(entry.name, edit settings)
+    "camera" => @add_camera(entry.name, edit settings)
+    "jump" => @booth.jumps.push(read_jump(entry.name, edit settings))
+    else => fail settings.mistake("a line has to start with flash, spare, camera or jump")
+  }
+
+  for key, _ in settings.unread { fail settings.mistake("a {entry.kind} has no setting {key}") }
+}
+
+fn Draft.add_flash(edit self, name: Str, edit settings: Settings) {
+  if @flash_indexes.get(name) is some(other) {
+    kinds = if @booth.flashes[other].spare_for is none { "flashes" } else { "flashes or spares" }
+    fail settings.mistake("two {kinds} are named {name}")
+  }
+
+  @push_flash(read_flash(name, edit settings, spare_for: none))
+}
+
+fn Draft.add_spare(edit self, name: Str, edit settings: Settings) {
+  if @flash_indexes.has(name) {
+    fail settings.mistake("two flashes or spares are named {name}")
+  }
+
+  flash = settings.flash("for", @booth.flashes, @flash_indexes)
+  @push_flash(read_flash(name, edit settings, spare_for: flash))
+}
+
+fn Draft.push_flash(edit self, take flash: Flash) {
+  @flash_indexes[flash.name] = @booth.flashes.size
+  @booth.flashes.push(flash)
+}
+
+fn Draft.add_camera(edit self, name: Str, edit settings: Settings) {
+  if not @camera_names.add(name) { fail settings.mistake("two cameras are named {name}") }
+  @booth.cameras.push(read_camera(name, edit settings, @booth.flashes, @flash_indexes))
+}
+
 // Returns everything in the file's order.
 fn read_lines(lines: [Str]) -> Booth fails Mistake {
   claim if succeeds {
     result.names_only_flashes() and result.falls_back_on_other_flashes()
+  }
+
+  claim if succeeds {
+    every line in lines { looks_like_one_line(line) }
   }
 
   claim if succeeds {
@@ -205,61 +276,27 @@ fn read_lines(lines: [Str]) -> Booth fails Mistake {
       and every i, line in listed { is_camera_of(line, result.cameras[i], result.flashes) }
   }
 
-  var booth = Booth { flashes: [], cameras: [], jumps: [] }
-  var flash_indexes = Map<Text, Size>(), camera_names = Set<Text>()
+  booth = Booth { flashes: [], cameras: [], jumps: [] }
+  var draft = Draft { booth, flash_indexes: Map(), camera_names: Set() }
   for index, line in lines {
     spec listed = lines[..index].filter(done => is_camera_line(done))
 
-    invariant booth.cameras.size == listed.size
-    invariant every i, done in listed { is_camera_of(done, booth.cameras[i], booth.flashes) }
-    invariant every flash_name, i in flash_indexes {
-      i < booth.flashes.size and booth.flashes[i].name == flash_name
+    invariant draft.booth.cameras.size == listed.size
+    invariant every i, done in listed {
+      is_camera_of(done, draft.booth.cameras[i], draft.booth.flashes)
+    }
+
+    invariant every flash_name, i in draft.flash_indexes {
+      i < draft.booth.flashes.size and draft.booth.flashes[i].name == flash_name
     }
 
     line_number = index + 1
-    if line.trim_end_chars("\r").has('\r') {
-      message = "a CR can only be at the end of a line, and lines have to end with LF"
-      fail Mistake { line_number, message }
-    }
-
-    words = line.cut('#').0.words().list()
-    if words.is_empty() { continue }
-    if words.size < 2 or not is_name(words[1]) {
-      fail Mistake { line_number, message: "the second word has to be a name, of A-Z a-z 0-9 - _" }
-    }
-
-    name = words[1]
-    var settings = Settings.parse(line_number, words[2..])
-    match words[0] {
-      "flash" | "spare" => {
-        is_spare = words[0] == "spare"
-        if flash_indexes.get(name) is some(other) {
-          has_spare = is_spare or booth.flashes[other].spare_for is not none
-          kinds = if has_spare { "flashes or spares" } else { "flashes" }
-          fail settings.mistake("two {kinds} are named {name}")
-        }
-
-        spare_for = if is_spare {
-          some(settings.flash("for", booth.flashes, flash_indexes))
-        } else {
-          none
-        }
-
-        flash_indexes[name] = booth.flashes.size
-        booth.flashes.push(read_flash(name, edit settings, spare_for))
-      }
-      "camera" => {
-        if not camera_names.add(name) { fail settings.mistake("two cameras are named {name}") }
-        booth.cameras.push(read_camera(name, edit settings, booth.flashes, flash_indexes))
-      }
-      "jump" => booth.jumps.push(read_jump(name, edit settings))
-      else => fail settings.mistake("a line has to start with flash, spare, camera or jump")
-    }
-
-    for key, _ in settings.unread { fail settings.mistake("a {words[0]} has no setting {key}") }
+    refuse_stray_cr(line_number, line)
+    entry = Entry.parse(line_number, line) else continue
+    draft.add(entry)
   }
 
-  booth
+  draft.booth
 }
 
 pub fn parse(text: Str) -> Booth fails Mistake {
