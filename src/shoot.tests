@@ -39,54 +39,91 @@ fn check_session(flashes: [Flash], cameras: [Camera], tests: Int, seed: Int) -> 
 // Times of a few microseconds make exact fits and near misses common.
 type Tiny = Int where 0 <= it <= 6
 
-test "every row catches the whole flash, in rigs that barely fit" (
-  flash_sizes: [[Tiny; 4]; 2],
-  camera_sizes: List<[Tiny; 5]>,
-  tests: u8,
-  seed: Int,
-) {
-  flashes = flash_sizes.map(n => Flash("f", n[0], n[1] / 2, n[2] + 1, n[3] * 9))
-  cameras = camera_sizes.map(n => Camera("c", 0, n[0] % 2, n[1] * 9, n[2], n[3], n[4] * 4 + 1))
-  _ = check_session(flashes, cameras, Int(tests) + 1, seed)
+data DrawnFlash { delay: Tiny, jitter: Tiny, duration: Tiny, recharge: Tiny }
+data DrawnSpare { flash: Tiny, times: DrawnFlash }
+data DrawnCamera { flash: Tiny, delay: Tiny, jitter: Tiny, readout: Tiny, exposure: Tiny }
+data DrawnRig { flashes: [DrawnFlash; 2], cameras: List<DrawnCamera>, more_tests: u8, seed: Int }
+
+// How to scale the two flashes' drawn times, so that a test often meets the case that it's about.
+// A camera is busy for up to about 90 us, and exposes for up to 25.
+// - plain: the flashes recharge about as quickly, so either kind of device may hold a jump up.
+// - spares: they recharge ten times as slowly, so that the spares get turns.
+// - fallbacks: they're also longer and less steady, so that cameras miss their own and move.
+table Scale | jitter_divisor: Int | duration: Int | recharge: Int | has_fallbacks: Bool {
+  plain     | 2                   | 1             | 9             | false
+  spares    | 2                   | 1             | 90            | false
+  fallbacks | 1                   | 3             | 90            | true
+}
+
+fn DrawnFlash.flash(self, scale: Scale) -> Flash {
+  Flash(
+    "f",
+    @delay,
+    jitter: @jitter / scale.jitter_divisor,
+    duration: @duration * scale.duration + 1,
+    recharge: @recharge * scale.recharge,
+  )
+}
+
+// A spare's delay is far from its flash's, and it's often too long or too unsteady to be used.
+fn DrawnSpare.spare(self) -> Flash {
+  Flash(
+    "s",
+    delay: @times.delay * 20,
+    jitter: @times.jitter,
+    duration: @times.duration * 2 + 1,
+    recharge: @times.recharge * 30,
+    spare_for: @flash % 2,
+  )
+}
+
+fn DrawnCamera.camera(self, scale: Scale) -> Camera {
+  flash = @flash % 2
+  Camera(
+    "c",
+    angle: 0,
+    flash: flash,
+    delay: @delay * 9,
+    jitter: @jitter,
+    readout: @readout,
+    exposure: @exposure * 4 + 1,
+    fallback: if scale.has_fallbacks { some(1 - flash) } else { none },
+  )
+}
+
+fn DrawnRig.check(self, scale: Scale, spares: [DrawnSpare]) {
+  flashes = @flashes.map(drawn => drawn.flash(scale)) + spares.map(drawn => drawn.spare())
+  cameras = @cameras.map(drawn => drawn.camera(scale))
+  _ = check_session(flashes, cameras, Int(@more_tests) + 1, @seed)
+}
+
+test "every row catches the whole flash, in rigs that barely fit" (rig: DrawnRig) {
+  rig.check(:plain, spares: [])
 }
 
 test "every row catches the whole of a spare's light, in rigs that barely fit" (
-  flash_sizes: [[Tiny; 4]; 2],
-  spare_sizes: List<[Tiny; 5]>,
-  camera_sizes: List<[Tiny; 5]>,
-  tests: u8,
-  seed: Int,
+  rig: DrawnRig,
+  spares: List<DrawnSpare>,
 ) {
-  var flashes = flash_sizes.map(n => Flash("f", n[0], n[1] / 2, n[2] + 1, n[3] * 90))
-  for n in spare_sizes {
-    flashes.push(Flash("s", n[0] * 20, n[1], n[2] * 2 + 1, n[3] * 30, spare_for: n[4] % 2))
-  }
-
-  cameras = camera_sizes.map(n => Camera("c", 0, n[0] % 2, n[1] * 9, n[2], n[3], n[4] * 4 + 1))
-  _ = check_session(flashes, cameras, Int(tests) + 1, seed)
+  rig.check(:spares, spares)
 }
 
 test "every row of a moved camera catches the whole of its fallback, or of that flash's spare" (
-  flash_sizes: [[Tiny; 4]; 2],
-  spare_sizes: List<[Tiny; 5]>,
-  camera_sizes: List<[Tiny; 5]>,
-  tests: u8,
-  seed: Int,
+  rig: DrawnRig,
+  spares: List<DrawnSpare>,
 ) {
-  var flashes = flash_sizes.map(n => Flash("f", n[0], n[1], n[2] * 3 + 1, n[3] * 90))
-  for n in spare_sizes {
-    flashes.push(Flash("s", n[0] * 20, n[1], n[2] * 2 + 1, n[3] * 30, spare_for: n[4] % 2))
-  }
-
-  cameras = camera_sizes.map(
-    n => Camera("c", 0, n[0] % 2, n[1] * 9, n[2], n[3], n[4] * 4 + 1, fallback: 1 - n[0] % 2)
-  )
-  _ = check_session(flashes, cameras, Int(tests) + 1, seed)
+  rig.check(:fallbacks, spares)
 }
 
-test "every row catches the whole flash, with times of any size" (n: [DeviceTime; 8], seed: Int) {
-  flash = Flash("f", n[0], n[1], n[2], n[3])
-  _ = check_session([flash], [Camera("c", 0, 0, n[4], n[5], n[6], n[7])], 120, seed)
+test "every row catches the whole flash, with times of any size" (
+  flash_times: [DeviceTime; 4],
+  camera_times: [DeviceTime; 4],
+  seed: Int,
+) {
+  [flash_delay, flash_jitter, duration, recharge] = flash_times
+  [delay, jitter, readout, exposure] = camera_times
+  flash = Flash("f", flash_delay, flash_jitter, duration, recharge)
+  _ = check_session([flash], [Camera("c", 0, 0, delay, jitter, readout, exposure)], 120, seed)
 }
 
 test "a camera that fits exactly is kept, and one that's a microsecond short is left out" {
