@@ -1,8 +1,10 @@
-const flash_line = "flash key delay=80us jitter=5us duration=1ms recharge=2s\n"
-const timings = "delay=50ms jitter=0.2ms readout=4ms exposure=8ms"
+const flash_timings = "delay=80us jitter=5us duration=1ms recharge=2s"
+const flash_line = "flash key {flash_timings}\n"
+const camera_timings = "delay=50ms jitter=0.2ms readout=4ms exposure=8ms"
 
 test "reads every setting, past comments and blank lines" {
-  text = "# a booth\r\n\n{flash_line}camera a flash=key angle=22.5 {timings} # ok\njump jo at=3s"
+  text =
+    "# a booth\r\n\n{flash_line}camera a flash=key angle=22.5 {camera_timings} # ok\njump jo at=3s"
   expect parse(text) == Booth {
     flashes: [Flash("key", 80, 5, 1_000, 2_000_000)],
     cameras: [Camera("a", 22_500, 0, 50_000, 200, 4_000, 8_000)],
@@ -13,7 +15,7 @@ test "reads every setting, past comments and blank lines" {
 test "cameras go in order of angle and jumps in order of time, with ties as in the file" {
   var text: Text = flash_line
   for (name, number) in [("c", 300), ("z", 90), ("b", 90), ("d", 5)] {
-    text.add("camera {name} angle={number} flash=key {timings}\njump {name} at={number}s\n")
+    text.add("camera {name} angle={number} flash=key {camera_timings}\njump {name} at={number}s\n")
   }
 
   booth = parse(text)
@@ -78,7 +80,7 @@ test "a file of any lines reads back as it was written" (
         text.add("\tjump {name} at={quarter}s\r\n")
         jumps_at[quarter].push(Jump { name, due: 1_000_000 * quarter })
       }
-      :comment => text.add("# camera c{number} angle=0 flash=f0 {timings}\n\n")
+      :comment => text.add("# camera c{number} angle=0 flash=f0 {camera_timings}\n\n")
     }
   }
 
@@ -125,9 +127,20 @@ test "however its lines end, a file gives every jump that it shows, or its first
   }
 }
 
+// The message for a mistake on this line. It follows flashes key and fill, fill's spare two and
+// camera a, and comes before flash later.
 fn complaint(line: Str) -> Text {
-  _ = parse("{flash_line}camera a angle=0 flash=key {timings}\n{line}") catch mistake {
-    expect mistake.line_number == 3
+  text = """
+    flash key {flash_timings}
+    flash fill {flash_timings}
+    spare two for=fill {flash_timings}
+    camera a angle=0 flash=key {camera_timings}
+    {line}
+    flash later {flash_timings}
+    """
+
+  _ = parse(text) catch mistake {
+    expect mistake.line_number == 5
     return mistake.message
   }
 
@@ -150,46 +163,42 @@ test "each mistake is explained, with its line" {
     == "duration has to be from 1us to 3600s"
   expect complaint("camera a") == "two cameras are named a"
   expect complaint("camera b angle=360") == "angle has to be from 0 to 359.999 degrees"
-  expect complaint("camera b angle=1 flash=fill") == "no flash named fill comes before this line"
+  expect complaint("camera b angle=1 flash=rim") == "no flash named rim comes before this line"
 }
 
 test "a spare needs an earlier flash and a name of its own, and nothing can name it" {
-  settings = "delay=80us jitter=5us duration=1ms recharge=2s"
   (line, message) = each(
-    ("spare x {settings}", "for is missing"),
-    ("spare x for=x {settings}", "no flash named x comes before this line"),
-    ("spare x for=later {settings}", "no flash named later comes before this line"),
-    ("spare x for=two {settings}", "two is a spare, not a flash"),
-    ("camera x angle=0 flash=two {timings}", "two is a spare, not a flash"),
-    ("spare key for=key {settings}", "two flashes or spares are named key"),
-    ("spare two for=key {settings}", "two flashes or spares are named two"),
-    ("flash two {settings}", "two flashes or spares are named two"),
+    ("spare x {flash_timings}", "for is missing"),
+    ("spare x for=x {flash_timings}", "no flash named x comes before this line"),
+    ("spare x for=later {flash_timings}", "no flash named later comes before this line"),
+    ("spare x for=two {flash_timings}", "two is a spare, not a flash"),
+    ("camera x angle=0 flash=two {camera_timings}", "two is a spare, not a flash"),
+    ("spare key for=key {flash_timings}", "two flashes or spares are named key"),
+    ("spare two for=key {flash_timings}", "two flashes or spares are named two"),
+    ("spare two for=fill {flash_timings}", "two flashes or spares are named two"),
+    ("flash two {flash_timings}", "two flashes or spares are named two"),
     ("spare x for=key delay=0s jitter=0s duration=0s", "duration has to be from 1us to 3600s"),
-    ("spare x for=key {settings} angle=0", "a spare has no setting angle"),
-    ("flash x for=key {settings}", "a flash has no setting for"),
+    ("spare x for=key {flash_timings} angle=0", "a spare has no setting angle"),
+    ("flash x for=key {flash_timings}", "a flash has no setting for"),
   )
 
-  text = "{flash_line}spare two for=key {settings}\n{line}\nflash later {settings}"
-  expect parse(text) fails Mistake(mistake) and mistake == Mistake { line_number: 3, message }
+  expect complaint(line) == message
 }
 
 test "a fallback is an earlier flash, other than the camera's own" {
-  settings = "delay=80us jitter=5us duration=1ms recharge=2s"
-  camera = "camera x angle=0 flash=key {timings}"
+  camera = "camera x angle=0 flash=key {camera_timings}"
   (line, message) = each(
     ("{camera} fallback=key", "fallback can't be the camera's own flash"),
     ("{camera} fallback=two", "two is a spare, not a flash"),
     ("{camera} fallback=later", "no flash named later comes before this line"),
     ("{camera} fallback=", "no flash named  comes before this line"),
     ("{camera} fallback=fill fallback=fill", "fallback is given twice"),
-    ("camera x angle=0 fallback=fill {timings}", "flash is missing"),
-    ("flash x fallback=fill {settings}", "a flash has no setting fallback"),
-    ("spare x for=key fallback=fill {settings}", "a spare has no setting fallback"),
+    ("camera x angle=0 fallback=fill {camera_timings}", "flash is missing"),
+    ("flash x fallback=fill {flash_timings}", "a flash has no setting fallback"),
+    ("spare x for=key fallback=fill {flash_timings}", "a spare has no setting fallback"),
   )
 
-  earlier = "{flash_line}flash fill {settings}\nspare two for=fill {settings}\n"
-  expect parse("{earlier}{line}\nflash later {settings}") fails Mistake(mistake)
-    and mistake == Mistake { line_number: 4, message }
+  expect complaint(line) == message
 }
 
 const wedding: [u8] = embed "../examples/wedding.booth"
