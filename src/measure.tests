@@ -117,12 +117,12 @@ test "the tests wait for the flash to recharge, and no longer" {
 }
 
 test "a flash with no cameras is tested too, and the rounds wait for it" {
-  flashes = [Flash("key", 0, 0, 1_000, 5_000), Flash("spare", 300, 0, 2_000, 3_000_000)]
+  flashes = [Flash("key", 0, 0, 1_000, 5_000), Flash("fill", 300, 0, 2_000, 3_000_000)]
   var rig = Rig(flashes, [Camera("a", 0, 0, 50_000, 0, 0, 9_000)], seed: 1)
   found = survey(edit rig, tests: 2)
   expect found.flashes[1].delay == exactly(300)
 
-  // The spare's light goes out 1,300 after the key's.
+  // The fill's light goes out 1,300 after the key's.
   expect found.ended == first_probe + 1 + 1_300 + 3_002_300
   expect found.flashes.map(flash => flash.charged_at - found.ended) == [5_000 - 1_300, 3_000_000]
 }

@@ -1,11 +1,11 @@
 fn bounds(least: Int, most: Int) -> Bounds { Bounds { least, most } }
 
-fn flash_of(delay: Bounds, duration: Int, jitter: Int = 0) -> FlashTiming {
+fn flash_timing(delay: Bounds, duration: Int, jitter: Int = 0) -> FlashTiming {
   FlashTiming { delay, jitter, duration, recharge: 0, charged_at: 0 }
 }
 
 // Every row of this camera is surely open from 1,330 to 1,000 + exposure.
-fn camera_of(exposure: Int, flash: Size = 0) -> CameraTiming {
+fn camera_timing(exposure: Int, flash: Size = 0) -> CameraTiming {
   CameraTiming {
     flash,
     top: bounds(1_000, 1_030),
@@ -21,8 +21,8 @@ fn role_alone(camera: CameraTiming, flashes: [FlashTiming]) -> Role {
 }
 
 test "a flash's window is the intersection of its cameras', and an unused flash doesn't fire" {
-  flash = flash_of(bounds(50, 70), 101)
-  cameras = [camera_of(1_451), camera_of(451, flash: 0), camera_of(450, flash: 1)]
+  flash = flash_timing(bounds(50, 70), 101)
+  cameras = [camera_timing(1_451), camera_timing(451, flash: 0), camera_timing(450, flash: 1)]
   light = Span { start: -60, end: 61 }
   expect make(Survey { flashes: [flash, flash], cameras, ended: 0 }) == Plan {
     duties: [:used(Firing { trigger: -110, light, open: light }), :unused],
@@ -35,14 +35,14 @@ test "a flash's window is the intersection of its cameras', and an unused flash 
 }
 
 test "a camera whose top closes before its bottom opens has no window" {
-  expect role_alone(camera_of(200), [flash_of(bounds(0, 0), 5)])
+  expect role_alone(camera_timing(200), [flash_timing(bounds(0, 0), 5)])
     is :left_out(:short_window(0, 5), _)
 }
 
 test "a flash has to last longer than its delay is in doubt" {
-  expect role_alone(camera_of(9_000), [flash_of(bounds(50, 70), 20)])
+  expect role_alone(camera_timing(9_000), [flash_timing(bounds(50, 70), 20)])
     is :left_out(:unsteady_flash, _)
-  expect role_alone(camera_of(9_000), [flash_of(bounds(50, 70), 21)]) is :kept(_)
+  expect role_alone(camera_timing(9_000), [flash_timing(bounds(50, 70), 21)]) is :kept(_)
 }
 
 // Tries every delay of the flash against every delay of a row.
@@ -61,7 +61,7 @@ type Small = Int where 0 <= it <= 4
 
 test "agrees with a search of every pair of triggers" (sizes: [Small; 8]) {
   [flash_delay, flash_doubt, duration, delay, doubt, readout, exposure, more_exposure] = sizes
-  flash = flash_of(bounds(flash_delay, flash_delay + flash_doubt), duration + 1)
+  flash = flash_timing(bounds(flash_delay, flash_delay + flash_doubt), duration + 1)
   camera = CameraTiming {
     flash: 0,
     top: bounds(delay, delay + doubt),
@@ -106,7 +106,7 @@ test "more tests may keep a camera exactly if some delays that are still possibl
   sizes: [Small; 9],
 ) {
   [flash_jitter, flash_doubt, duration, jitter, readout, top_early, top_late, early, late] = sizes
-  flash = flash_of(bounds(7, 7 + flash_jitter + flash_doubt), duration + 1, flash_jitter)
+  flash = flash_timing(bounds(7, 7 + flash_jitter + flash_doubt), duration + 1, flash_jitter)
   top = bounds(10 - top_early, 10 + jitter + top_late)
   bottom = bounds(10 + 2 * readout - early, 10 + 2 * readout + jitter + late)
   for exposure in 1..=40 {
@@ -119,9 +119,9 @@ test "more tests may keep a camera exactly if some delays that are still possibl
 
 test "an exposure is advised up to the longest that a booth file allows" {
   longest = hardware.max_device_time
-  expect role_alone(camera_of(1), [flash_of(bounds(0, 0), longest - 330)])
+  expect role_alone(camera_timing(1), [flash_timing(bounds(0, 0), longest - 330)])
     is :left_out(_, Advice { exposure: some(3_600_000_000), .. })
-  expect role_alone(camera_of(1), [flash_of(bounds(0, 0), longest - 329)])
+  expect role_alone(camera_timing(1), [flash_timing(bounds(0, 0), longest - 329)])
     is :left_out(_, Advice { exposure: none, .. })
 }
 
@@ -130,8 +130,8 @@ fn open_of(plan: Plan, flash: Size) -> Span {
   firing.open
 }
 
-fn spare_of(flash: Size, delay: Bounds, duration: Int) -> FlashTiming {
-  FlashTiming { ..flash_of(delay, duration), spare_for: flash }
+fn spare_timing(flash: Size, delay: Bounds, duration: Int) -> FlashTiming {
+  FlashTiming { ..flash_timing(delay, duration), spare_for: flash }
 }
 
 // Tries every delay of the spare.
@@ -144,9 +144,9 @@ fn spare_always_works(spare: FlashTiming, trigger: Int, open: Span) -> Bool {
 }
 
 test "a spare's trigger agrees with a search of every trigger" {
-  flash = flash_of(bounds(5, 5 + each(0..=1)), each(2..=3))
-  cameras = [camera_of(each(334..=340))]
-  spare = spare_of(0, bounds(3, 3 + each(0..=5)), each(1..=11))
+  flash = flash_timing(bounds(5, 5 + each(0..=1)), each(2..=3))
+  cameras = [camera_timing(each(334..=340))]
+  spare = spare_timing(0, bounds(3, 3 + each(0..=5)), each(1..=11))
   plan = make(Survey { flashes: [flash, spare], cameras, ended: 0 })
   open = open_of(plan, 0)
 
@@ -161,18 +161,18 @@ test "a spare's trigger agrees with a search of every trigger" {
 }
 
 test "a spare that's left out names the first of its flash's tightest kept cameras" {
-  flash = flash_of(bounds(0, 0), 100)
+  flash = flash_timing(bounds(0, 0), 100)
   flashes = [
     flash,
     flash,
-    spare_of(1, bounds(10, 30), 151),
-    spare_of(1, bounds(10, 30), 20),
+    spare_timing(1, bounds(10, 30), 151),
+    spare_timing(1, bounds(10, 30), 20),
     flash,
-    spare_of(4, bounds(10, 30), 20),
+    spare_timing(4, bounds(10, 30), 20),
   ]
 
   cameras = [(450, 0), (429, 1), (501, 1), (500, 1), (500, 1), (429, 4)].map(
-    ((exposure, flash_index)) => camera_of(exposure, flash_index)
+    ((exposure, flash_index)) => camera_timing(exposure, flash_index)
   )
   plan = make(Survey { flashes, cameras, ended: 0 })
   expect plan.duties[..2].all(duty => duty is :used(_))
@@ -182,8 +182,8 @@ test "a spare that's left out names the first of its flash's tightest kept camer
 
 // The window is from -2 to 5, and this spare would need -3 to 4.
 test "a spare that fills the window is left out if it would then miss the instant" {
-  flashes = [flash_of(bounds(0, 0), 2), spare_of(0, bounds(0, 3), 4)]
-  plan = make(Survey { flashes, cameras: [camera_of(337)], ended: 0 })
+  flashes = [flash_timing(bounds(0, 0), 2), spare_timing(0, bounds(0, 3), 4)]
+  plan = make(Survey { flashes, cameras: [camera_timing(337)], ended: 0 })
   expect open_of(plan, 0) == Span { start: -2, end: 5 }
   expect plan.duties[1] == :left_out(:short_window(0, 7, 7))
 }
@@ -193,8 +193,8 @@ fn with_fallback(camera: CameraTiming, fallback: Size) -> CameraTiming {
 }
 
 test "a camera moves only if it fits its fallback and not its own flash, to the microsecond" {
-  flashes = [flash_of(bounds(0, 0), 200), flash_of(bounds(0, 0), 100)]
-  cameras = [530, 529, 430, 429].map(exposure => with_fallback(camera_of(exposure), 1))
+  flashes = [flash_timing(bounds(0, 0), 200), flash_timing(bounds(0, 0), 100)]
+  cameras = [530, 529, 430, 429].map(exposure => with_fallback(camera_timing(exposure), 1))
   plan = make(Survey { flashes, cameras, ended: 0 })
   expect plan.roles[..3] == [
     :kept(Cue { flash: 0, trigger: -1_429 }),
@@ -208,10 +208,10 @@ test "a camera moves only if it fits its fallback and not its own flash, to the 
 }
 
 test "the advice for a camera with a fallback is the better of what each flash needs" {
-  short = flash_of(bounds(0, 0), 100)
-  long = flash_of(bounds(0, 0), 200)
-  shaky = flash_of(bounds(0, 20), 20, jitter: 20)
-  endless = flash_of(bounds(0, 0), hardware.max_device_time)
+  short = flash_timing(bounds(0, 0), 100)
+  long = flash_timing(bounds(0, 0), 200)
+  shaky = flash_timing(bounds(0, 20), 20, jitter: 20)
+  endless = flash_timing(bounds(0, 0), hardware.max_device_time)
   (first, second, advice, exposure_to_stay) = each<(FlashTiming, FlashTiming, Advice, DeviceTime?)>(
     (short, long, Advice { may_more_tests_keep: true, exposure: 430 }, 530),
     (short, short, Advice { may_more_tests_keep: true, exposure: 430 }, none),
@@ -220,7 +220,7 @@ test "the advice for a camera with a fallback is the better of what each flash n
     (shaky, endless, Advice { may_more_tests_keep: false, exposure: none }, none),
   )
 
-  camera = with_fallback(camera_of(429), 1)
+  camera = with_fallback(camera_timing(429), 1)
   expect role_alone(camera, [first, second]) is :left_out(_, found) and found == advice
 
   // The other way around, the better flash is the fallback.

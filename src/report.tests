@@ -5,7 +5,7 @@ import ./measure { CameraTiming, FlashTiming }
 import ./plan { Cue }
 
 fn rig() -> Rig {
-  flashes = ["spare", "key", "fill", "shaky"].map(name => Flash(name, 0, 0, 1, 0))
+  flashes = ["extra", "key", "fill", "shaky"].map(name => Flash(name, 0, 0, 1, 0))
   cameras = [
     ("a", 0, 2),
     ("b", 22_500, 3),
@@ -43,7 +43,7 @@ test "each device has its own measurements" {
     Delays in ms, from 1 test of each flash in 7.000008 s
 
     flash    lights after
-    spare  0.100 to 0.200
+    extra  0.100 to 0.200
     key    0.101 to 0.201
     fill   0.102 to 0.202
     shaky  0.103 to 0.203
@@ -78,7 +78,7 @@ test "each camera is listed with its own flash, whether it gives a frame or is l
     Triggers in ms, counted from the instant
 
     flash  trigger   light falls in    all rows open
-    spare   unused
+    extra   unused
     key     -0.011  -0.012 to 0.013  -0.014 to 0.015
     fill    -0.021  -0.022 to 0.023  -0.024 to 0.025
     shaky   unused
