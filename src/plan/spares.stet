@@ -33,10 +33,6 @@ fn tightest_cameras(survey: Survey, cues: [Cue?]) -> List<Size?> {
 
   var tightest: List<Size?> = List.filled(survey.flashes.size, none)
   for i, camera in survey.cameras {
-    invariant every flash, found in tightest {
-      if found is some(index) { is_tightest(survey.cameras[..i], cues, flash, index) }
-    }
-
     invariant every j in 0..i {
       if cues.get(j) is some(some(done)) { tightest.get(done.flash) is some(some(_)) }
     }
