@@ -47,7 +47,9 @@ fn print(text: Str) {
 
 // Begins another section of the report with this text, unless there's nothing to say.
 fn print_section(text: Str) {
-  if not text.is_empty() { print("\n{text}") }
+  if text.is_empty() { return }
+  print("\n")
+  print(text)
 }
 
 // Returns the files' names. Each file appears whole or not at all.

@@ -77,7 +77,7 @@ fn camera_notes(rig: Rig, roles: [Role]) -> Text {
       }
       :left_out(reason, advice) => {
         notes.add("Left out {camera.name}: {explanation(reason, own_flash)}\n")
-        notes.add(advice_lines(advice, rig, own_flash))
+        add_advice(edit notes, advice, rig, own_flash)
       }
     }
   }
@@ -93,11 +93,10 @@ fn explanation(reason: Reason, flash_name: Str) -> Text {
   }
 }
 
-fn advice_lines(advice: Advice, rig: Rig, own_flash: Str) -> Text {
-  var lines = "  {suggestion(advice)}\n"
-  if advice.move is some(move) { lines.add("  {move_warning(move, rig, own_flash)}\n") }
-  if advice.lost_spare is some(spare) { lines.add("  {lost_spare_warning(spare, rig)}\n") }
-  lines
+fn add_advice(edit notes: Text, advice: Advice, rig: Rig, own_flash: Str) {
+  notes.add("  {suggestion(advice)}\n")
+  if advice.move is some(move) { notes.add("  {move_warning(move, rig, own_flash)}\n") }
+  if advice.lost_spare is some(spare) { notes.add("  {lost_spare_warning(spare, rig)}\n") }
 }
 
 fn suggestion(advice: Advice) -> Text {
